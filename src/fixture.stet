@@ -1,0 +1,113 @@
+// One fixture: what it is, and how colors are written in the bytes that it takes.
+
+pub data Color { red: u8, green: u8, blue: u8 }
+
+// The order in which a fixture's bulbs expect a color's three bytes.
+pub table Order | code: u8 {
+  rgb           | 0
+  rbg           | 1
+  grb           | 2
+  gbr           | 3
+  brg           | 4
+  bgr           | 5
+}
+
+pub table Mode | code: u8 {
+  white        | 0  // One byte: a brightness for all the bulbs.
+  solid        | 1  // Three bytes: a color for all the bulbs.
+  pixels       | 2  // Three bytes for each bulb.
+}
+
+pub type Bulbs = Int where 1 <= it <= 0xffff  // The discovery reply has two bytes for this.
+
+// What no message can change about a fixture.
+pub data Hardware { serial: u32, order: Order, bulbs: Bulbs }
+
+pub fn Order.from_code(code: u8) -> Order? { Order.all.first_where(order => order.code == code) }
+
+pub fn Mode.from_code(code: u8) -> Mode? { Mode.all.first_where(mode => mode.code == code) }
+
+fn Order.bytes(self, color: Color) -> [u8; 3] {
+  Color { red, green, blue } = color
+  match self {
+    :rgb => [red, green, blue]
+    :rbg => [red, blue, green]
+    :grb => [green, red, blue]
+    :gbr => [green, blue, red]
+    :brg => [blue, red, green]
+    :bgr => [blue, green, red]
+  }
+}
+
+fn Order.color(self, first: u8, second: u8, third: u8) -> Color {
+  match self {
+    :rgb => Color { red: first, green: second, blue: third }
+    :rbg => Color { red: first, blue: second, green: third }
+    :grb => Color { green: first, red: second, blue: third }
+    :gbr => Color { green: first, blue: second, red: third }
+    :brg => Color { blue: first, red: second, green: third }
+    :bgr => Color { blue: first, green: second, red: third }
+  }
+}
+
+// How many bytes the fixture takes from a frame.
+pub fn Hardware.portion_size(self, mode: Mode) -> Size {
+  match mode {
+    :white => 1
+    :solid => 3
+    :pixels => 3 * @bulbs
+  }
+}
+
+// Whether the mode can carry these colors exactly. There's one color for each bulb.
+pub fn Hardware.can_show(self, mode: Mode, colors: [Color]) -> Bool {
+  colors.size == @bulbs and match mode {
+    :white => colors.all(color => color == gray(colors[0].red))
+    :solid => colors.all(color => color == colors[0])
+    :pixels => true
+  }
+}
+
+fn gray(level: u8) -> Color { Color { red: level, green: level, blue: level } }
+
+// The bytes that make the fixture show these colors.
+pub fn Hardware.encode(self, mode: Mode, colors: [Color]) -> List<u8> {
+  require @can_show(mode, colors)
+
+  claim result.size == @portion_size(mode)
+  claim means(self, mode, result, colors)
+
+  match mode {
+    :white => [colors[0].red]
+    :solid => copy @order.bytes(colors[0])[..]
+    :pixels => {
+      var bytes = List<u8>()
+      for color in colors { bytes.extend(@order.bytes(color)) }
+      bytes
+    }
+  }
+}
+
+// The colors that the fixture shows when it takes these bytes.
+pub fn Hardware.decode(self, mode: Mode, bytes: [u8]) -> List<Color> {
+  require bytes.size == @portion_size(mode)
+
+  claim means(self, mode, bytes, result)
+
+  List.filled_by(@bulbs, bulb => @bulb_color(mode, bytes, bulb))
+}
+
+fn Hardware.bulb_color(self, mode: Mode, bytes: [u8], bulb: Int) -> Color {
+  match mode {
+    :white => gray(bytes[0])
+    :solid => @order.color(bytes[0], bytes[1], bytes[2])
+    :pixels => @order.color(bytes[3 * bulb], bytes[3 * bulb + 1], bytes[3 * bulb + 2])
+  }
+}
+
+// Whether these bytes stand for exactly these colors.
+pub spec fn means(hardware: Hardware, mode: Mode, bytes: [u8], colors: [Color]) -> Bool {
+  bytes.size == hardware.portion_size(mode)
+    and colors.size == hardware.bulbs
+    and every bulb in 0..colors.size { colors[bulb] == hardware.bulb_color(mode, bytes, bulb) }
+}
