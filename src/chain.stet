@@ -1,0 +1,59 @@
+// What a chain of fixtures does with a message. It sees only the bytes, as the real one does.
+
+import ./fixture { Color, Hardware, Mode }
+import ./wire
+
+// A message's first byte, which every fixture forwards as it is.
+pub const frame_kind: u8 = 1  // A portion is colors, in the fixture's current mode.
+pub const setup_kind: u8 = 2  // A portion is one byte, the fixture's new mode.
+
+// A color for each bulb, or none if that isn't known or isn't given.
+pub type Lights = List<Color>?
+
+pub data Fixture { hardware: Hardware, mode: Mode, lights: Lights = none }
+
+pub type Fault = unknown_kind | unknown_mode(position: Int, code: u8)
+
+// Passes a message down the chain, and returns what happened at each hop.
+pub fn receive(edit chain: [Fixture], message: [u8]) -> List<wire.Hop> {
+  kind = message.first() else fail Fault.unknown_kind
+  if kind == frame_kind { return receive_frame(edit chain, message[1..]) }
+  if kind == setup_kind { return receive_setup(edit chain, message[1..]) }
+  fail Fault.unknown_kind
+}
+
+pub fn frame_sizes(chain: [Fixture]) -> List<Size> {
+  chain.map(fixture => fixture.hardware.portion_size(fixture.mode))
+}
+
+pub fn setup_sizes(chain: [Fixture]) -> List<Size> { List.filled(chain.size, 1) }
+
+fn receive_frame(edit chain: [Fixture], body: [u8]) -> List<wire.Hop> {
+  // No frame, however it's damaged, changes a mode.
+  claim every i in 0..chain.size { chain[i].mode == (old chain)[i].mode }
+
+  hops = wire.unpack(body, frame_sizes(chain))
+  for at, hop in hops {
+    edit fixture = chain[at]
+    if hop.taken is some(bytes) {
+      fixture.lights = fixture.hardware.decode(fixture.mode, bytes)
+    }
+  }
+
+  hops
+}
+
+fn receive_setup(edit chain: [Fixture], body: [u8]) -> List<wire.Hop> {
+  // No setup message, however it's damaged, changes a light.
+  claim every i in 0..chain.size { chain[i].lights == (old chain)[i].lights }
+
+  hops = wire.unpack(body, setup_sizes(chain))
+  for at, hop in hops {
+    if hop.taken is some(bytes) {
+      chain[at].mode =
+        Mode.from_code(bytes[0]) else fail Fault.unknown_mode(position: at, code: bytes[0])
+    }
+  }
+
+  hops
+}
