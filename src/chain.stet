@@ -1,6 +1,6 @@
 // What a chain of fixtures does with a message. It sees only the bytes, as the real one does.
 
-import ./fixture { Color, Hardware, Mode }
+import ./fixture { Color, Hardware, Mode, means }
 import ./wire
 
 // A message's first byte, which every fixture forwards as it is.
@@ -32,8 +32,19 @@ fn receive_frame(edit chain: [Fixture], body: [u8]) -> List<wire.Hop> {
   // No frame, however it's damaged, changes a mode.
   claim every i in 0..chain.size { chain[i].mode == (old chain)[i].mode }
 
+  claim every portions: [wire.Portion] {
+    if wire.delivers(body, frame_sizes(old chain), portions, 0) {
+      succeeds and every i in 0..chain.size {
+        result[i].taken == portions[i] and took_colors((old chain)[i], portions[i], chain[i])
+      }
+    }
+  }
+
   hops = wire.unpack(body, frame_sizes(chain))
   for at, hop in hops {
+    invariant every i in 0..at { took_colors((old chain)[i], hops[i].taken, chain[i]) }
+    invariant every i in at..chain.size { chain[i] == (old chain)[i] }
+
     edit fixture = chain[at]
     if hop.taken is some(bytes) {
       fixture.lights = fixture.hardware.decode(fixture.mode, bytes)
@@ -47,8 +58,18 @@ fn receive_setup(edit chain: [Fixture], body: [u8]) -> List<wire.Hop> {
   // No setup message, however it's damaged, changes a light.
   claim every i in 0..chain.size { chain[i].lights == (old chain)[i].lights }
 
+  claim every portions: [wire.Portion] {
+    if wire.delivers(body, setup_sizes(old chain), portions, 0)
+        and portions.all(portion => is_mode_or_skip(portion)) {
+      succeeds and every i in 0..chain.size { took_mode((old chain)[i], portions[i], chain[i]) }
+    }
+  }
+
   hops = wire.unpack(body, setup_sizes(chain))
   for at, hop in hops {
+    invariant every i in 0..at { took_mode((old chain)[i], hops[i].taken, chain[i]) }
+    invariant every i in at..chain.size { chain[i] == (old chain)[i] }
+
     if hop.taken is some(bytes) {
       chain[at].mode =
         Mode.from_code(bytes[0]) else fail Fault.unknown_mode(position: at, code: bytes[0])
@@ -56,4 +77,21 @@ fn receive_setup(edit chain: [Fixture], body: [u8]) -> List<wire.Hop> {
   }
 
   hops
+}
+
+spec fn took_colors(before: Fixture, portion: wire.Portion, after: Fixture) -> Bool {
+  bytes = portion else return after == before
+  after.hardware == before.hardware
+    and after.lights is some(colors)
+    and means(before.hardware, before.mode, bytes, colors)
+}
+
+spec fn took_mode(before: Fixture, portion: wire.Portion, after: Fixture) -> Bool {
+  bytes = portion else return after == before
+  after.hardware == before.hardware and bytes == [after.mode.code]
+}
+
+spec fn is_mode_or_skip(portion: wire.Portion) -> Bool {
+  bytes = portion else return true
+  bytes.size == 1 and Mode.from_code(bytes[0]) is not none
 }

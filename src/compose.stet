@@ -1,0 +1,106 @@
+// Builds the messages that take a chain from what it's doing to what's wanted.
+
+import ./chain { Fixture, Lights, frame_kind, frame_sizes, receive, setup_kind, setup_sizes }
+import ./fixture { Mode, means }
+import ./wire
+
+// The first fixture whose mode can't carry the colors wanted for it. The position counts from 0.
+pub data CannotShow { position: Int }
+
+// Builds a frame. A fixture is skipped if nothing is wanted of it, or it already shows what is.
+pub fn frame(fixtures: [Fixture], wanted: [Lights]) -> List<u8> {
+  require wanted.size == fixtures.size
+
+  claim succeeds == every i in 0..fixtures.size {
+    if wanted[i] is some(colors) { fixtures[i].hardware.can_show(fixtures[i].mode, colors) }
+  }
+
+  [frame_kind] + wire.pack(frame_portions(fixtures, wanted))
+}
+
+fn frame_portions(fixtures: [Fixture], wanted: [Lights]) -> List<wire.Portion> {
+  require wanted.size == fixtures.size
+
+  claim if succeeds {
+    result.size == fixtures.size
+      and every i in 0..fixtures.size { carries(result[i], fixtures[i], wanted[i]) }
+  }
+
+  var portions = List<wire.Portion>()
+  for position, fixture in fixtures {
+    if wanted[position] is some(colors) and not fixture.hardware.can_show(fixture.mode, colors) {
+      fail CannotShow { position }
+    }
+
+    portions.push(portion(fixture, wanted[position]))
+  }
+
+  portions
+}
+
+fn portion(fixture: Fixture, wanted: Lights) -> wire.Portion {
+  claim carries(result, fixture, wanted)
+
+  colors = try wanted
+  if fixture.lights == colors { return none }
+  fixture.hardware.encode(fixture.mode, colors)
+}
+
+// Builds a setup message. A fixture is skipped if it has no mode here.
+pub fn setup(modes: [Mode?]) -> List<u8> { [setup_kind] + wire.pack(setup_portions(modes)) }
+
+fn setup_portions(modes: [Mode?]) -> List<wire.Portion> { modes.map(mode => mode_portion(mode)) }
+
+fn mode_portion(mode: Mode?) -> wire.Portion { [(try mode).code] }
+
+// The rest of this file states what these messages do to a chain, for every chain.
+
+spec fn carries(portion: wire.Portion, fixture: Fixture, wanted: Lights) -> Bool {
+  is_unchanged = wanted is none or wanted == fixture.lights
+  bytes = portion else return is_unchanged
+  not is_unchanged
+    and wanted is some(colors)
+    and means(fixture.hardware, fixture.mode, bytes, colors)
+}
+
+// The chain accepts every frame. Each fixture then shows exactly what was wanted of it, or else
+// what it showed before, and nothing else about it has changed.
+pub fn frame_arrives(fixtures: [Fixture], wanted: [Lights]) -> Bool {
+  require wanted.size == fixtures.size
+
+  claim result
+
+  message = frame(fixtures, wanted) catch _ { return true }
+  proof wire.packing_delivers(frame_portions(fixtures, wanted), frame_sizes(fixtures))
+  prove message[1..] == wire.packed(frame_portions(fixtures, wanted), 0, 0)
+  var after = copy fixtures
+  hops = receive(edit after, message) catch _ { return false }
+  for i, before in fixtures {
+    is_unchanged = wanted[i] is none or wanted[i] == before.lights
+    if (hops[i].taken is none) != is_unchanged { return false }
+    if after[i]
+        != (Fixture { ..before, lights: if is_unchanged { before.lights } else { wanted[i] } }) {
+      return false
+    }
+  }
+
+  true
+}
+
+// The chain accepts every setup message. It changes just the modes that were named, and no light.
+pub fn setup_arrives(fixtures: [Fixture], modes: [Mode?]) -> Bool {
+  require modes.size == fixtures.size
+
+  claim result
+
+  message = setup(modes)
+  proof wire.packing_delivers(setup_portions(modes), setup_sizes(fixtures))
+  prove message[1..] == wire.packed(setup_portions(modes), 0, 0)
+  var after = copy fixtures
+  _ = receive(edit after, message) catch _ { return false }
+  for i, before in fixtures {
+    if after[i] != (Fixture { ..before, mode: modes[i] else before.mode }) { return false }
+  }
+
+  true
+}
