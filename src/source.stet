@@ -1,0 +1,40 @@
+// What all the input files share: lines of words, `//` comments, and bytes written in hex.
+
+import codec
+
+// Something wrong in a file. Lines count from 1, and there's none if the whole file is at fault.
+pub data Mistake { line: Int?, message: Text }
+
+pub data Line { number: Int, words: List<Str>, comment: Str }
+
+// Returns the lines that have any words.
+pub fn lines(text: Str) -> List<Line> {
+  var found = List<Line>()
+  for index, whole in text.trim_prefix("\u{feff}").lines() {
+    (code, comment) = whole.cut_text("//")
+    line = Line { number: index + 1, words: code.words().list(), comment: (comment else "").trim() }
+
+    // Names and comments are printed later, and mustn't be able to control the terminal.
+    for char in whole.chars {
+      if char != '\t' and char.is_unsafe_to_print() {
+        fail line.mistake("there's a control character (U+{Int(char).hex(4)})")
+      }
+    }
+
+    if not line.words.is_empty() { found.push(line) }
+  }
+
+  found
+}
+
+pub fn Line.mistake(self, message: Str) -> Mistake { Mistake { line: @number, message } }
+
+// Reads the line's words as hex. The spaces between bytes are optional.
+pub fn Line.bytes(self) -> List<u8> {
+  var bytes = List<u8>()
+  for word in @words {
+    bytes.append(codec.from_hex(word) else fail @mistake("'{word}' isn't bytes in hex"))
+  }
+
+  bytes
+}
