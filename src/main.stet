@@ -6,19 +6,23 @@ import unicode
 import ./chain { Fixture }
 import ./discovery
 import ./fixture { Hardware }
+import ./plan
+import ./rig { Rig }
 import ./source
 
 // Builds and previews the messages for a chain of party lights.
 data Options { command: Command }
 
 type Command =
-  | list(reply: cli.File)  // list the fixtures in a discovery reply
+  | list(reply: cli.File)                   // list the fixtures in a discovery reply
+  | check(plan: cli.File, reply: cli.File)  // compare the discovered chain with the plan
 
 Options is cli.Cli { command as "COMMAND" }
 
 // The reason that a run stops.
 data Stop { exit_code: u8, message: Text }
 
+const wrong_chain: u8 = 1
 const bad_input: u8 = 2
 const output_lost: u8 = 3
 
@@ -35,6 +39,18 @@ fn main() -> u8 {
 fn run(command: Command) {
   match command {
     :list(reply) => print(list(load(reply, discovery.parse)))
+    :check(plan_file, reply) => {
+      count = load_rig(plan_file, reply).fixtures.size
+      print("The chain matches the plan: {count.with_noun("fixture", "fixtures")}.\n")
+    }
+  }
+}
+
+fn load_rig(plan_file: cli.File, reply: cli.File) -> Rig {
+  planned = load(plan_file, plan.parse)
+  found = load(reply, discovery.parse)
+  rig.verify(planned, found) catch mismatch {
+    fail Stop { exit_code: wrong_chain, message: mismatch.message }
   }
 }
 

@@ -1,15 +1,27 @@
 // These tests run the real main on a simulated machine, which starts with the files in example/.
 import server/scenarios { CommandResult, run_command, start_command, write_file }
 
-const example_reply: [u8] = embed "../example/reply.hex"
+const example_plan: Str = embed "../example/plan.txt"
+const example_reply: Str = embed "../example/reply.hex"
 
 fn with_example(scene: fn()) {
-  scenarios.run(main, autostart: false, files: [("reply", example_reply)], scene)
+  scenarios.run(
+    main,
+    autostart: false,
+    files: [("plan", example_plan), ("reply", example_reply)],
+    scene,
+  )
 }
 
 fn stopped(exit_code: u8, message: Str) -> CommandResult {
   CommandResult { exit_code: Int(exit_code), stderr: "partylights: {message}\n" }
 }
+
+fn unplug_table2() {
+  write_file("reply", example_reply.replace("02 01 00 04 00 c3 00 22\n", ""))
+}
+
+const table2_is_missing = "mismatch at position 4, after table1: the plan has table2 (00c30022), but the chain has table3 (00c30023)"
 
 test "list prints the chain as a plan would have it" with scenarios {
   with_example(() => {
@@ -25,6 +37,15 @@ test "list prints the chain as a plan would have it" with scenarios {
 
         """,
     }
+  })
+}
+
+test "check says whether the chain matches the plan" with scenarios {
+  with_example(() => {
+    expect run_command("check plan reply")
+      == CommandResult { stdout: "The chain matches the plan: 7 fixtures.\n" }
+    unplug_table2()
+    expect run_command("check plan reply") == stopped(1, table2_is_missing)
   })
 }
 

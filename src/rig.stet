@@ -1,0 +1,82 @@
+// Compares the discovered chain with the plan.
+
+import ./chain { Fixture }
+import ./fixture { Hardware }
+import ./plan { Plan, Planned }
+
+// A discovered chain together with its plan. Cues can only be encoded for one of these.
+pub type Rig { pub readonly plan: Plan, pub readonly fixtures: List<Fixture> }
+  claim @fixtures.size == @plan.fixtures.size
+  claim every i in 0..@fixtures.size { @fixtures[i].hardware == @plan.fixtures[i].hardware }
+
+pub data Mismatch { message: Text }
+
+pub fn verify(take plan: Plan, take found: List<Fixture>) -> Rig {
+  claim if succeeds {
+    result.plan.fixtures == (old plan).fixtures and result.fixtures == old found
+  }
+
+  // A chain that's wired as planned is never refused.
+  claim succeeds == (first_mismatch((old plan).fixtures, old found) is none)
+
+  if first_mismatch(plan.fixtures, found) is some(at) {
+    fail Mismatch { message: describe(plan.fixtures, found, at) }
+  }
+
+  Rig { plan, fixtures: found }
+}
+
+// The position, counted from 0, that's nearest the controller of those where the two differ.
+fn first_mismatch(planned: [Planned], found: [Fixture]) -> Size? {
+  claim if result is some(at) {
+    at < max(planned.size, found.size) and not agree(planned, found, at)
+  }
+
+  claim every i in 0..(result else max(planned.size, found.size)) { agree(planned, found, i) }
+
+  shared = min(planned.size, found.size)
+  for at in 0..shared {
+    if planned[at].hardware != found[at].hardware { return at }
+  }
+
+  if planned.size == found.size { none } else { shared }
+}
+
+spec fn agree(planned: [Planned], found: [Fixture], at: Int) -> Bool {
+  0 <= at < planned.size and at < found.size and planned[at].hardware == found[at].hardware
+}
+
+fn describe(planned: [Planned], found: [Fixture], at: Size) -> Text {
+  neighbor = if at == 0 { "the controller" } else { planned[at - 1].name }
+  difference = if at == found.size {
+    "the plan has {label(planned[at])}, but the chain ends"
+  } else if at == planned.size {
+    "the plan ends, but the chain has {identify(planned, found[at].hardware)}"
+  } else {
+    contrast(planned, planned[at], found[at].hardware)
+  }
+
+  "mismatch at position {at + 1}, after {neighbor}: {difference}"
+}
+
+fn contrast(planned: [Planned], expected: Planned, actual: Hardware) -> Text {
+  Hardware { serial, order, bulbs } = expected.hardware
+  if serial != actual.serial {
+    "the plan has {label(expected)}, but the chain has {identify(planned, actual)}"
+  } else if order != actual.order {
+    "{expected.name} is planned as {order.name}, but its color order is {actual.order.name}"
+  } else {
+    "{expected.name} is planned with {bulbs.with_noun("bulb", "bulbs")}, but it has {actual.bulbs}"
+  }
+}
+
+fn identify(planned: [Planned], actual: Hardware) -> Text {
+  known = planned.first_where(fixture => fixture.hardware.serial == actual.serial)
+  if known is some(fixture) {
+    label(fixture)
+  } else {
+    "an unknown fixture ({actual.serial.hex(8)})"
+  }
+}
+
+fn label(fixture: Planned) -> Text { "{fixture.name} ({fixture.hardware.serial.hex(8)})" }
