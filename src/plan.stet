@@ -44,6 +44,8 @@ pub fn parse(text: Str) -> Plan {
 
 // The positions, counted from 0, of the fixtures that a name on this line stands for.
 pub fn Plan.positions(self, line: Line, name: Str) -> [Size] {
+  from self
+
   @targets.get(unicode.name_key(name))
     else fail line.mistake("there's no fixture or group called '{name}'")
 }
