@@ -12,10 +12,10 @@ pub table Order | code: u8 {
   bgr           | 5
 }
 
-pub table Mode | code: u8 {
-  white        | 0  // One byte: a brightness for all the bulbs.
-  solid        | 1  // Three bytes: a color for all the bulbs.
-  pixels       | 2  // Three bytes for each bulb.
+pub table Mode | code: u8 | abilities: Str {
+  white        | 0        | "one shade of white, such as #404040"
+  solid        | 1        | "one color on all its bulbs"
+  pixels       | 2        | "any color on each bulb"
 }
 
 pub type Bulbs = Int where 1 <= it <= 0xffff  // The discovery reply has two bytes for this.

@@ -4,20 +4,32 @@ import cli
 import io
 import unicode
 import ./chain { Fixture }
+import ./cues
 import ./discovery
 import ./fixture { Hardware }
 import ./plan
 import ./rig { Rig }
+import ./show
 import ./source
 
 // Builds and previews the messages for a chain of party lights.
 data Options { command: Command }
 
 type Command =
-  | list(reply: cli.File)                   // list the fixtures in a discovery reply
+  | list(reply: cli.File)  // list the fixtures in a discovery reply
   | check(plan: cli.File, reply: cli.File)  // compare the discovered chain with the plan
+  | encode(plan: cli.File, reply: cli.File, cues: cli.File, Encode)  // turn cues into messages
+
+data Encode {
+  out: cli.File?,  // save the messages here, and don't print them
+}
 
 Options is cli.Cli { command as "COMMAND" }
+Encode is cli.Cli { out as "-o --out" }
+
+// No cue is encoded or saved unless the chain has been found to match the plan.
+claim before show.encode(_, _) { rig.verify returned _ }
+claim before io.save_or_print(_, _) { show.encode returned _ }
 
 // The reason that a run stops.
 data Stop { exit_code: u8, message: Text }
@@ -43,6 +55,25 @@ fn run(command: Command) {
       count = load_rig(plan_file, reply).fixtures.size
       print("The chain matches the plan: {count.with_noun("fixture", "fixtures")}.\n")
     }
+    :encode(plan_file, reply, sheet, options) => encode(plan_file, reply, sheet, options.out)
+  }
+}
+
+fn encode(plan_file: cli.File, reply: cli.File, sheet: cli.File, out: cli.File?) {
+  matched = load_rig(plan_file, reply)
+  messages = load(sheet, text => show.encode(matched, cues.parse(text, matched.plan)))
+  {
+    if out is some(target) {
+      for input in [plan_file, reply, sheet] {
+        if io.is_same_file(input.path(), target.path()) {
+          fail Stop { exit_code: bad_input, message: "{target.text()} is one of the inputs" }
+        }
+      }
+    }
+
+    io.save_or_print(out?.path(), add => add(show.to_text(messages)))
+  } catch io.Error(e) {
+    fail Stop { exit_code: output_lost, message: "couldn't write the messages: {e.unquoted()}" }
   }
 }
 

@@ -1,6 +1,9 @@
 // These tests run the real main on a simulated machine, which starts with the files in example/.
-import server/scenarios { CommandResult, run_command, start_command, write_file }
+import server/scenarios {
+  CommandResult, check_all_or_nothing, read_file, run_command, start_command, write_file,
+}
 
+const example_cues: Str = embed "../example/cues.txt"
 const example_plan: Str = embed "../example/plan.txt"
 const example_reply: Str = embed "../example/reply.hex"
 
@@ -8,7 +11,7 @@ fn with_example(scene: fn()) {
   scenarios.run(
     main,
     autostart: false,
-    files: [("plan", example_plan), ("reply", example_reply)],
+    files: [("plan", example_plan), ("reply", example_reply), ("cues", example_cues)],
     scene,
   )
 }
@@ -46,6 +49,74 @@ test "check says whether the chain matches the plan" with scenarios {
       == CommandResult { stdout: "The chain matches the plan: 7 fixtures.\n" }
     unplug_table2()
     expect run_command("check plan reply") == stopped(1, table2_is_missing)
+  })
+}
+
+// Worked by hand from the protocol in README.md.
+const example_show = """
+  02 00 01 00 01 00 01 00 01 00 01 00 01 00 00  // opening modes
+  01 00 a6 f4 c0 00 f4 a6 c0 00 a6 f4 c0 00 a6 f4 c0 00 c0 f4 a6 00 a6 f4 c0 00 40  // cue guests arrive
+  01 00 b3 ff 00 00 ff b3 00  // cue entrance
+  02 00 02  // mode arch pixels
+  02 01 00 02  // mode honor pixels
+  01 00{" 45 e0 7b a6 f4 c0 b3 ff 00".repeat(4)} 00{" ff b3 00 e0 45 7b".repeat(3)}  // cue waltz
+  01 04 00 00 ff b3  // cue toast
+  02 06 00 01  // mode cake solid
+  01 00{" 00".repeat(36)} 00{" 00".repeat(18)}{" 00 00 00 00".repeat(4)} 00 e0 45 7b  // cue cake
+
+  """
+
+test "encode prints the messages, or saves them" with scenarios {
+  with_example(() => {
+    expect run_command("encode plan reply cues") == CommandResult { stdout: example_show }
+    expect run_command("encode plan reply cues -o show") == CommandResult {}
+    expect read_file("show") == example_show
+  })
+}
+
+test "a mismatch is named before the cues are read, and nothing is written" with scenarios {
+  with_example(() => {
+    unplug_table2()
+    expect run_command("encode plan reply cues") == stopped(1, table2_is_missing)
+    expect run_command("encode plan reply missing") == stopped(1, table2_is_missing)
+    expect run_command("encode plan reply cues -o show") == stopped(1, table2_is_missing)
+    expect read_file("show") is none
+  })
+}
+
+test "a mistake in the last cue writes none of them" with scenarios {
+  with_example(() => {
+    write_file("show", "the old show")
+    write_file("bad", "cue a\nset all off\ncue b\nset arch off #ffffff")
+    refusal =
+      stopped(2, "bad:4: arch is in solid mode here, which shows one color on all its bulbs")
+    expect run_command("encode plan reply bad") == refusal
+    expect run_command("encode plan reply bad -o show") == refusal
+    expect read_file("show") == "the old show"
+  })
+}
+
+test "an input is never overwritten" with scenarios {
+  input = each("plan", "reply", "cues")
+  with_example(() => {
+    before = read_file(input)
+    expect run_command("encode plan reply cues -o ./{input}")
+      == stopped(2, "./{input} is one of the inputs")
+    expect read_file(input) == before
+  })
+}
+
+test "a show that can't be saved is reported" with scenarios {
+  with_example(() => {
+    expect run_command("encode plan reply cues -o nowhere/show")
+      == stopped(3, "couldn't write the messages: nowhere/show: no such file or folder")
+  })
+}
+
+test "whatever fails, the saved show is the old one or the new one" with scenarios {
+  with_example(() => {
+    write_file("show", "the old show")
+    check_all_or_nothing("encode plan reply cues -o show")
   })
 }
 

@@ -38,3 +38,14 @@ pub fn Line.bytes(self) -> List<u8> {
 
   bytes
 }
+
+// Writes bytes as in `01 0a ff`.
+pub fn spaced_hex(bytes: [u8]) -> Text {
+  var text = ""
+  for at in 0..bytes.size {
+    if at > 0 { text.push(' ') }
+    codec.add_hex(edit text, bytes[at..at + 1])
+  }
+
+  text
+}

@@ -1,0 +1,48 @@
+import ./plan as plans
+import ./rig as rigs
+
+// The show for an arch of two bulbs and a cake of one, which both report white mode.
+fn show_for(sheet: Str) -> Text {
+  planned = plans.parse("fixture arch 00000001 grb 2 solid\nfixture cake 00000002 rgb 1 white")
+  found = planned.fixtures.map(each_one => Fixture { hardware: each_one.hardware, mode: :white })
+  rig = rigs.verify(planned, found)
+  to_text(encode(rig, cues.parse(sheet, rig.plan)))
+}
+
+const opening_line = "02 00 01 00 00  // opening modes\n"
+
+test "a show opens by setting every mode" { expect show_for("") == opening_line }
+
+test "a fixture's first color is sent even if it's off, and isn't sent twice" {
+  expect show_for("cue a\nset cake off\ncue b\nset all off\ncue c\nset all off")
+    == opening_line + """
+      01 01 00 00  // cue a
+      01 00 00 00 00  // cue b
+      01  // cue c
+
+      """
+}
+
+test "a mode change affects only the frames after it" {
+  expect show_for("cue a\nset arch #010203\nmode arch pixels\ncue b\nset arch #040506")
+    == opening_line + """
+      01 00 02 01 03  // cue a
+      02 00 02  // mode arch pixels
+      01 00 05 04 06 05 04 06  // cue b
+
+      """
+}
+
+test "colors that the current mode can't carry are refused at their line" {
+  expect show_for(
+    "cue a\nset arch off\nset arch off #ffffff\nmode arch pixels"
+  ) fails source.Mistake {
+    line: 3,
+    message: "arch is in solid mode here, which shows one color on all its bulbs",
+  }
+
+  expect show_for("cue a\nset all #fffffe\nset arch off") fails source.Mistake {
+    line: 2,
+    message: "cake is in white mode here, which shows one shade of white, such as #404040",
+  }
+}
