@@ -67,10 +67,10 @@ pub fn Cue.line_for(self, position: Int) -> Int? {
   @settings.last_where(setting => setting.positions.any(named => named == position))?.line
 }
 
-fn Setting.colors_for(self, fixture: Planned) -> List<Color> {
-  bulbs = fixture.hardware.bulbs
+fn Setting.colors_for(self, planned: Planned) -> List<Color> {
+  bulbs = planned.hardware.bulbs
   if @pattern.size > bulbs {
-    message = "{fixture.name} has {bulbs.with_noun("bulb", "bulbs")}, so it can't show {@pattern.size} colors"
+    message = "{planned.name} has {bulbs.with_noun("bulb", "bulbs")}, so it can't show {@pattern.size} colors"
     fail source.Mistake { line: @line, message }
   }
 
@@ -96,9 +96,7 @@ fn parse_setting(line: Line, plan: Plan, palette: Palette) -> Setting {
   }
 }
 
-fn Palette.new() -> Palette {
-  Palette { colors: Map.of_pairs([("off", Color { red: 0, green: 0, blue: 0 })]) }
-}
+fn Palette.new() -> Palette { Palette { colors: Map.of_pairs([("off", fixture.off)]) } }
 
 fn Palette.define(edit self, line: Line) {
   [_, name, value] = line.words else fail line.mistake("expected 'color NAME #RRGGBB'")

@@ -2,6 +2,8 @@
 
 pub data Color { red: u8, green: u8, blue: u8 }
 
+pub const off = Color { red: 0, green: 0, blue: 0 }
+
 // The order in which a fixture's bulbs expect a color's three bytes.
 pub table Order | code: u8 {
   rgb           | 0

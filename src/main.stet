@@ -8,6 +8,7 @@ import ./cues
 import ./discovery
 import ./fixture { Hardware }
 import ./plan
+import ./preview { Player }
 import ./rig { Rig }
 import ./show
 import ./source
@@ -19,6 +20,7 @@ type Command =
   | list(reply: cli.File)  // list the fixtures in a discovery reply
   | check(plan: cli.File, reply: cli.File)  // compare the discovered chain with the plan
   | encode(plan: cli.File, reply: cli.File, cues: cli.File, Encode)  // turn cues into messages
+  | preview(plan: cli.File, reply: cli.File, show: cli.File)  // decode messages, hop by hop
 
 data Encode {
   out: cli.File?,  // save the messages here, and don't print them
@@ -56,6 +58,7 @@ fn run(command: Command) {
       print("The chain matches the plan: {count.with_noun("fixture", "fixtures")}.\n")
     }
     :encode(plan_file, reply, sheet, options) => encode(plan_file, reply, sheet, options.out)
+    :preview(plan_file, reply, messages) => play(Player(load_rig(plan_file, reply)), messages)
   }
 }
 
@@ -103,16 +106,32 @@ fn list(fixtures: [Fixture]) -> Text {
   unicode.format_table(rows, [:left, :left, :left, :left, :right, :left])
 }
 
+// Prints as it goes, so the messages before a wrong one are still shown.
+fn play(take player: Player, messages: cli.File) {
+  text = read_text(messages)
+  {
+    for index, line in source.lines(text) {
+      description = player.play(line)
+      print(if index == 0 { description } else { "\n{description}" })
+    }
+  } catch source.Mistake(mistake) {
+    fail mistake_in(messages, mistake)
+  }
+}
+
 // Reads a file and passes it to `use`, whose mistakes are reported as being in that file.
 fn load<T: Owned>(file: cli.File, use: fn(Str) -> T fails source.Mistake) -> T {
-  text = io.read_text(file.path()) catch e {
-    fail Stop { exit_code: bad_input, message: e.unquoted() }
-  }
+  text = read_text(file)
+  use(text) catch mistake { fail mistake_in(file, mistake) }
+}
 
-  use(text) catch mistake {
-    place = if mistake.line is some(line) { "{file.text()}:{line}" } else { "{file.text()}" }
-    fail Stop { exit_code: bad_input, message: "{place}: {mistake.message}" }
-  }
+fn read_text(file: cli.File) -> Text {
+  io.read_text(file.path()) catch e { fail Stop { exit_code: bad_input, message: e.unquoted() } }
+}
+
+fn mistake_in(file: cli.File, mistake: source.Mistake) -> Stop {
+  place = if mistake.line is some(line) { "{file.text()}:{line}" } else { "{file.text()}" }
+  Stop { exit_code: bad_input, message: "{place}: {mistake.message}" }
 }
 
 fn print(text: Str) {

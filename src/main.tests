@@ -120,6 +120,37 @@ test "whatever fails, the saved show is the old one or the new one" with scenari
   })
 }
 
+test "preview shows every table after each frame" with scenarios {
+  with_example(() => {
+    write_file("show", example_show)
+    expect run_command("preview plan reply show").stdout.contains("""
+
+      Frame on line 7: cue toast
+        arch    pixels  skipped  #e0457b #f4a6c0 #ffb300, repeating
+        honor   pixels  skipped  #ffb300 #e0457b, repeating
+        table1  solid   skipped  #f4a6c0
+        table2  solid   skipped  #f4a6c0
+        table3  solid   set      #ffb300
+        table4  solid   skipped  #f4a6c0
+        cake    white   skipped  #404040
+
+      """)
+
+    unplug_table2()
+    expect run_command("preview plan reply show") == stopped(1, table2_is_missing)
+  })
+}
+
+test "preview stops at the first wrong message" with scenarios {
+  with_example(() => {
+    write_file("show", "02 00 02\n01 00 010203\n01")
+    expect run_command("preview plan reply show") == CommandResult {
+      ..stopped(2, "show:2: arch takes 36 bytes, but gets 3"),
+      stdout: "Setup on line 1\n  arch  pixels  now takes 36 bytes\n",
+    }
+  })
+}
+
 test "a file that's missing or wrong is named" with scenarios {
   with_example(() => {
     expect run_command("list x") == stopped(2, "x: no such file or folder")

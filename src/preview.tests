@@ -1,0 +1,44 @@
+import ./plan
+import ./rig as rigs
+
+// The plan starts the arch in solid mode, but it reports pixels mode.
+fn preview(messages: Str) -> Text {
+  planned = plan.parse("fixture arch 00000001 grb 3 solid\nfixture Sofía 00000002 rgb 1 white")
+  found = planned.fixtures.map(one => Fixture { hardware: one.hardware, mode: :pixels })
+  var player = Player(rigs.verify(planned, found)), text = ""
+  for line in source.lines(messages) { text.add(player.play(line)) }
+  text
+}
+
+fn complaint(messages: Str) -> Text {
+  _ = preview(messages) catch source.Mistake(mistake) { return mistake.message }
+  "accepted"
+}
+
+test "each message is decoded in the modes that the chain has by then" {
+  expect preview("01 00 010203 000000 010203 // stripes\n02 01 00 00\n01 01 00 40") == """
+    Frame on line 1: stripes
+      arch   pixels  set      #020103 off, repeating
+      Sofía  pixels  skipped  not set yet
+    Setup on line 2
+      Sofía  white  now takes 1 byte
+    Frame on line 3
+      arch   pixels  skipped  #020103 off, repeating
+      Sofía  white   set      #404040
+
+    """
+}
+
+test "a message that doesn't suit the chain is refused" {
+  expect complaint("07") == "a message begins with 01 for a frame, or 02 for a setup"
+  expect complaint("02 01 00 09") == "Sofía gets an unknown mode, 09"
+  expect complaint("01 00 010203") == "arch takes 9 bytes, but gets 3"
+  expect complaint("01 03") == "the message goes on past the last fixture"
+}
+
+test "the pattern is the shortest that repeats to give the colors" (first: Bool, rest: List<Bool>) {
+  colors = ([first] + rest).map(is_lit => Color { ..fixture.off, red: if is_lit { 1 } else { 0 } })
+  var length = 1
+  while List.filled_by(colors.size, at => colors[at % length]) != colors { length += 1 }
+  expect pattern_length(colors) == length
+}
