@@ -20,14 +20,20 @@ type Command =
   | list(reply: cli.File)  // list the fixtures in a discovery reply
   | check(plan: cli.File, reply: cli.File)  // compare the discovered chain with the plan
   | encode(plan: cli.File, reply: cli.File, cues: cli.File, Encode)  // turn cues into messages
-  | preview(plan: cli.File, reply: cli.File, show: cli.File)  // decode messages, hop by hop
+  // decode messages, hop by hop
+  | preview(plan: cli.File, reply: cli.File, show: cli.File, Preview)
 
 data Encode {
   out: cli.File?,  // save the messages here, and don't print them
 }
 
+data Preview {
+  hops: Bool,  // also show the bytes that each fixture takes and forwards
+}
+
 Options is cli.Cli { command as "COMMAND" }
 Encode is cli.Cli { out as "-o --out" }
+Preview is cli.Cli
 
 // No cue is encoded or saved unless the chain has been found to match the plan.
 claim before show.encode(_, _) { rig.verify returned _ }
@@ -58,7 +64,10 @@ fn run(command: Command) {
       print("The chain matches the plan: {count.with_noun("fixture", "fixtures")}.\n")
     }
     :encode(plan_file, reply, sheet, options) => encode(plan_file, reply, sheet, options.out)
-    :preview(plan_file, reply, messages) => play(Player(load_rig(plan_file, reply)), messages)
+    :preview(plan_file, reply, messages, options) => {
+      view = preview.View { shows_hops: options.hops }
+      play(Player(load_rig(plan_file, reply), view), messages)
+    }
   }
 }
 

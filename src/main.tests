@@ -141,6 +141,26 @@ test "preview shows every table after each frame" with scenarios {
   })
 }
 
+test "--hops follows a message down the chain" with scenarios {
+  with_example(() => {
+    write_file("show", example_show)
+    printed = run_command("preview plan reply show --hops").stdout
+    expect printed.contains(
+      "arch    takes a6 f4 c0  forwards 01 00 f4 a6 c0 00 a6 f4 c0 +14 more\n"
+    )
+    expect printed.contains("""
+      Frame on line 7: cue toast
+        arch    skips           forwards 01 03 00 00 ff b3
+        honor   skips           forwards 01 02 00 00 ff b3
+        table1  skips           forwards 01 01 00 00 ff b3
+        table2  skips           forwards 01 00 00 ff b3
+        table3  takes 00 ff b3  forwards 01
+        table4  skips           forwards 01
+        cake    skips           forwards 01
+      """)
+  })
+}
+
 test "preview stops at the first wrong message" with scenarios {
   with_example(() => {
     write_file("show", "02 00 02\n01 00 010203\n01")

@@ -9,10 +9,16 @@ import ./rig { Rig }
 import ./source { Line }
 import ./wire { Hop }
 
-pub type Player { names: List<Text>, fixtures: List<Fixture> }
+pub data View {
+  shows_hops: Bool = false,  // Also show the bytes that each fixture takes and forwards.
+}
 
-pub fn Player.new(rig: Rig) -> Player {
-  Player { names: rig.plan.fixtures.map(planned => planned.name), fixtures: rig.fixtures }
+pub type Player { names: List<Text>, fixtures: List<Fixture>, view: View }
+
+const bytes_shown = 9  // A hop's bytes are abridged to this many, so that its row fits on a line.
+
+pub fn Player.new(rig: Rig, view: View) -> Player {
+  Player { names: rig.plan.fixtures.map(planned => planned.name), fixtures: rig.fixtures, view }
 }
 
 // Plays the message on this line, and returns a heading, and a row for each fixture.
@@ -30,8 +36,28 @@ pub fn Player.play(edit self, line: Line) -> Text {
 
   is_frame = message[0] == chain.frame_kind
   label = if line.comment.is_empty() { "" } else { ": {line.comment}" }
-  heading = "{if is_frame { "Frame" } else { "Setup" }} on line {line.number}{label}"
-  "{heading}\n{if is_frame { @lights_table(hops) } else { @modes_table(hops) }}"
+  var text = "{if is_frame { "Frame" } else { "Setup" }} on line {line.number}{label}\n"
+  if @view.shows_hops { text.add(@hops_table(message[0], hops) + "\n") }
+  text + if is_frame { @lights_table(hops) } else { @modes_table(hops) }
+}
+
+fn Player.hops_table(self, kind: u8, hops: [Hop]) -> Text {
+  var rows = List<List<Text>>()
+  for at, hop in hops {
+    action = if hop.taken is some(bytes) { "takes {abridged(bytes, bytes.size)}" } else { "skips" }
+    var start: List<u8> = [kind]
+    if hop.forwarded.skip > 0 { start.push(hop.forwarded.skip) }
+    start.extend(hop.forwarded.rest.first_items(bytes_shown))
+    rows.push(["  {@names[at]}", action, "forwards {abridged(start, 1 + hop.forwarded.size())}"])
+  }
+
+  unicode.format_table(rows, [:left, :left, :left])
+}
+
+// Shows `size` bytes that begin with `start`.
+fn abridged(start: [u8], size: Int) -> Text {
+  hex = source.spaced_hex(start.first_items(bytes_shown))
+  if size > bytes_shown { "{hex} +{size - bytes_shown} more" } else { hex }
 }
 
 fn Player.lights_table(self, hops: [Hop]) -> Text {

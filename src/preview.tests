@@ -2,10 +2,10 @@ import ./plan
 import ./rig as rigs
 
 // The plan starts the arch in solid mode, but it reports pixels mode.
-fn preview(messages: Str) -> Text {
+fn preview(messages: Str, view: View = View {}) -> Text {
   planned = plan.parse("fixture arch 00000001 grb 3 solid\nfixture Sofía 00000002 rgb 1 white")
   found = planned.fixtures.map(one => Fixture { hardware: one.hardware, mode: :pixels })
-  var player = Player(rigs.verify(planned, found)), text = ""
+  var player = Player(rigs.verify(planned, found), view), text = ""
   for line in source.lines(messages) { text.add(player.play(line)) }
   text
 }
@@ -25,6 +25,22 @@ test "each message is decoded in the modes that the chain has by then" {
     Frame on line 3
       arch   pixels  skipped  #020103 off, repeating
       Sofía  white   set      #404040
+
+    """
+}
+
+test "the hops show what each fixture takes and forwards" {
+  expect preview("02 02\n01 00 010203 040506 070809 00 0a0b0c", View { shows_hops: true }) == """
+    Setup on line 1
+      arch   skips  forwards 02 01
+      Sofía  skips  forwards 02
+
+    Frame on line 2
+      arch   takes 01 02 03 04 05 06 07 08 09  forwards 01 00 0a 0b 0c
+      Sofía  takes 0a 0b 0c                    forwards 01
+
+      arch   pixels  set  #020103 #050406 #080709
+      Sofía  pixels  set  #0a0b0c
 
     """
 }
