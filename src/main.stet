@@ -2,6 +2,7 @@
 
 import cli
 import io
+import terminal
 import unicode
 import ./chain { Fixture }
 import ./cues
@@ -65,7 +66,7 @@ fn run(command: Command) {
     }
     :encode(plan_file, reply, sheet, options) => encode(plan_file, reply, sheet, options.out)
     :preview(plan_file, reply, messages, options) => {
-      view = preview.View { shows_hops: options.hops }
+      view = preview.View { shows_hops: options.hops, palette: terminal.palette(:output) }
       play(Player(load_rig(plan_file, reply), view), messages)
     }
   }

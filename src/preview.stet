@@ -2,7 +2,9 @@
 // It never sees the cue sheet, so it shows what the bytes would really do.
 
 import codec
+import colors { ColorSupport }
 import unicode
+import extra/tui
 import ./chain { Fixture, Lights }
 import ./fixture { Color }
 import ./rig { Rig }
@@ -11,11 +13,13 @@ import ./wire { Hop }
 
 pub data View {
   shows_hops: Bool = false,  // Also show the bytes that each fixture takes and forwards.
+  palette: ColorSupport = :plain,
 }
 
 pub type Player { names: List<Text>, fixtures: List<Fixture>, view: View }
 
-const bytes_shown = 9  // A hop's bytes are abridged to this many, so that its row fits on a line.
+const bytes_shown = 9   // A hop's bytes are abridged to this many, so that its row fits on a line.
+const bulbs_shown = 24  // Only this many are drawn, though the row's text describes them all.
 
 pub fn Player.new(rig: Rig, view: View) -> Player {
   Player { names: rig.plan.fixtures.map(planned => planned.name), fixtures: rig.fixtures, view }
@@ -67,7 +71,31 @@ fn Player.lights_table(self, hops: [Hop]) -> Text {
     rows.push(["  {@names[at]}", fixture.mode.name, action, describe(fixture.lights)])
   }
 
-  unicode.format_table(rows, [:left, :left, :left, :left])
+  listing = unicode.format_table(rows, [:left, :left, :left, :left])
+  if @view.palette is :plain | :no_color { return listing }
+
+  // The bulbs are added afterward, since a table's cell can't hold color codes.
+  widest = min(@fixtures.map(one => one.hardware.bulbs).max() else 0, bulbs_shown)
+  var text = ""
+  for at, row in listing.lines() {
+    text.add("  {draw_bulbs(@fixtures[at], widest, @view.palette)}{row}\n")
+  }
+
+  text
+}
+
+// Draws the first `width` bulbs, and pads them to that width.
+fn draw_bulbs(drawn: Fixture, width: Int, palette: ColorSupport) -> Text {
+  count = min(drawn.hardware.bulbs, width)
+  padding = " ".repeat(width - count)
+  lit = drawn.lights else return "?".repeat(count) + padding
+  tui.format_runs(lit[..count].map(draw_bulb), palette) + padding
+}
+
+// A bulb that's off is a dot, since black wouldn't show on a dark terminal.
+fn draw_bulb(color: Color) -> tui.Run {
+  if color == fixture.off { return tui.Run { text: "·" } }
+  tui.Run { text: "●", style: tui.Style { color: :rgb(color.red, color.green, color.blue) } }
 }
 
 // Only the fixtures that were given a mode are listed, since no light has changed.

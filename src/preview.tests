@@ -45,6 +45,18 @@ test "the hops show what each fixture takes and forwards" {
     """
 }
 
+test "on a color terminal, each row begins with its bulbs" {
+  frame = "01 00 010203 000000 010203"
+  lit = "\u{1b}[0;38;2;2;1;3m●\u{1b}[0m"
+  expect preview(frame, View { palette: :true_color }) == """
+    Frame on line 1
+      {lit}·{lit}  arch   pixels  set      #020103 off, repeating
+      ?    Sofía  pixels  skipped  not set yet
+
+    """
+  expect preview(frame, View { palette: :no_color }) == preview(frame)
+}
+
 test "a message that doesn't suit the chain is refused" {
   expect complaint("07") == "a message begins with 01 for a frame, or 02 for a setup"
   expect complaint("02 01 00 09") == "Sofía gets an unknown mode, 09"
