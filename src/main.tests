@@ -181,6 +181,27 @@ test "a file that's missing or wrong is named" with scenarios {
   })
 }
 
+type Input = plan | reply | cues | show
+
+// Changes one byte of one of the example's files, or cuts the file off there.
+test "damaged input is accepted or refused, and never crashes the program" (
+  input: Input,
+  position: u16,
+  new_byte: u8?,
+) with scenarios {
+  with_example(() => {
+    write_file("show", example_show)
+    var bytes = (read_file(input.name) else panic("the example has this file")).into_bytes()
+    index = Int(position) % bytes.size
+    if new_byte is some(byte) { bytes[index] = byte } else { bytes.truncate(index) }
+    write_file(input.name, bytes)
+
+    encoded = run_command("encode plan reply cues")
+    expect encoded.exit_code <= 2 and encoded.stdout.is_empty() == (encoded.exit_code != 0)
+    expect run_command("preview plan reply show --hops").exit_code <= 2
+  })
+}
+
 test "a reader that goes away ends the tool with 141" with scenarios {
   with_example(() => {
     process = start_command("list reply")
