@@ -23,6 +23,23 @@ example=$(dirname "$0")/../example
 expect_exit 0 "$PROGRAM" list "$example/reply.hex"
 expect_text out 'light7  000b0007'
 
+expect_exit 0 "$PROGRAM" encode "$example/plan.txt" "$example/reply.hex" "$example/cues.txt" -o show
+expect_text show '01 04 00 00 ff b3  // cue toast'
+
+expect_exit 0 "$PROGRAM" preview "$example/plan.txt" "$example/reply.hex" show
+expect_text out 'table3  solid   set      #ffb300'
+
+grep -v 'c3 00 22' "$example/reply.hex" > unplugged
+expect_exit 1 "$PROGRAM" encode "$example/plan.txt" unplugged "$example/cues.txt" -o never
+expect_text err 'mismatch at position 4, after table1'
+test ! -e never
+
+# An input is recognized through a link, too.
+cp "$example/cues.txt" cues
+ln -s cues link
+expect_exit 2 "$PROGRAM" encode "$example/plan.txt" "$example/reply.hex" cues -o link
+cmp cues "$example/cues.txt"
+
 expect_exit 2 "$PROGRAM" list missing
 expect_text err 'no such file or folder'
 

@@ -1,0 +1,29 @@
+#!/bin/sh
+# Runs a show that's far larger than any party's: an arch with the most bulbs that a reply can
+# report, then 20,000 tables, and 100 cues that each change only the two ends of the chain.
+set -eu
+
+awk 'BEGIN {
+  print "fixture arch 00000000 grb 65535 pixels" > "plan"
+  print "03 02 01 ffff 00000000" > "reply"
+  for (i = 1; i <= 20000; i++) {
+    printf "fixture table%d %08x bgr 4 solid\n", i, i > "plan"
+    printf "05 01 0004 %08x\n", i > "reply"
+  }
+  print "ff" > "reply"
+  for (i = 1; i <= 100; i++) {
+    printf "cue %d\nset all #f4a6c0\nset arch #0000%02x off\nset table20000 #0000%02x\n", i, i, i > "cues"
+  }
+}'
+
+"$PROGRAM" list reply | tail -n 1 | grep -q 'light20001  00004e20'
+"$PROGRAM" check plan reply | grep -q '20,\?001 fixtures'
+"$PROGRAM" encode plan reply cues -o show
+
+# The 19,999 tables between the ends take 78 counts of 255, and one of 109.
+tail -n 1 show | grep -q ' 00 00 64\( ff\)\{78\} 6d 00 64 00 00  // cue 100$'
+
+"$PROGRAM" preview plan reply show --hops | tail -n 20001 > last
+grep -q 'arch  *pixels  set  *#000064 off, repeating$' last
+grep -q 'table20000  solid   set  *#000064$' last
+test "$(grep -c 'skipped  #f4a6c0$' last)" = 19999
