@@ -17,3 +17,17 @@
 4. If the chain differs from the plan, the first mismatch is named, and no cue is written.
 5. The preview shows what the fixtures would do with the bytes, and not what the cues meant.
 6. A run that fails leaves no half-written show, and never overwrites one of its own inputs.
+
+## Other rules
+- Names of fixtures, groups and colors are one word, and ignore case and how an accent was typed. A
+  name is defined once, above its first use. A group may hold groups. Two cues may share a name.
+- Where several lines of a cue name a fixture, the last wins, and only it has to suit the fixture.
+- A pattern with more colors than the fixture has bulbs is refused, and not cut short.
+- What the lights show before the show is unknown, so a fixture's first color is always sent.
+- A cue that changes nothing still gets a frame, which is just `01`.
+- A damaged reply is a wrong input (exit code 2), and not a mismatch.
+- If `encode` fails, an older show at `-o` is left as it was.
+- `preview` starts from the modes in the reply. It stops at the first message that's cut short or
+  runs past the last fixture, after printing those before it.
+- A terminal draws a fixture's first 24 bulbs, and `--hops` prints the first 9 bytes of each part.
+- Files are UTF-8, and one with a control character other than a tab or a line ending is refused.
