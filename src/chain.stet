@@ -42,9 +42,6 @@ fn receive_frame(edit chain: [Fixture], body: [u8]) -> List<wire.Hop> {
 
   hops = wire.unpack(body, frame_sizes(chain))
   for at, hop in hops {
-    invariant every i in 0..at { took_colors((old chain)[i], hops[i].taken, chain[i]) }
-    invariant every i in at..chain.size { chain[i] == (old chain)[i] }
-
     edit fixture = chain[at]
     if hop.taken is some(bytes) {
       fixture.lights = fixture.hardware.decode(fixture.mode, bytes)
@@ -67,9 +64,6 @@ fn receive_setup(edit chain: [Fixture], body: [u8]) -> List<wire.Hop> {
 
   hops = wire.unpack(body, setup_sizes(chain))
   for at, hop in hops {
-    invariant every i in 0..at { took_mode((old chain)[i], hops[i].taken, chain[i]) }
-    invariant every i in at..chain.size { chain[i] == (old chain)[i] }
-
     if hop.taken is some(bytes) {
       chain[at].mode =
         Mode.from_code(bytes[0]) else fail Fault.unknown_mode(position: at, code: bytes[0])

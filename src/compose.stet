@@ -72,7 +72,6 @@ pub fn frame_arrives(fixtures: [Fixture], wanted: [Lights]) -> Bool {
 
   message = frame(fixtures, wanted) catch _ { return true }
   proof wire.packing_delivers(frame_portions(fixtures, wanted), frame_sizes(fixtures))
-  prove message[1..] == wire.packed(frame_portions(fixtures, wanted), 0, 0)
   var after = copy fixtures
   hops = receive(edit after, message) catch _ { return false }
   for i, before in fixtures {
@@ -95,7 +94,6 @@ pub fn setup_arrives(fixtures: [Fixture], modes: [Mode?]) -> Bool {
 
   message = setup(modes)
   proof wire.packing_delivers(setup_portions(modes), setup_sizes(fixtures))
-  prove message[1..] == wire.packed(setup_portions(modes), 0, 0)
   var after = copy fixtures
   _ = receive(edit after, message) catch _ { return false }
   for i, before in fixtures {

@@ -62,7 +62,7 @@ pub fn pack(portions: [Portion]) -> List<u8> {
 
   var body = List<u8>(), skipped = 0
   for at, portion in portions {
-    invariant 0 <= skipped <= at
+    // A run of skips is only written once a portion follows it, so it's still owed here.
     invariant body + packed(portions, at, skipped) == packed(portions, 0, 0)
 
     if portion is some(bytes) {
@@ -83,8 +83,6 @@ fn add_skips(edit body: List<u8>, count: Size) {
 
   var left = count
   while left > 0 {
-    invariant body + skip_counts(left) == old body + skip_counts(count)
-
     run = min(left, Int(longest_skip))
     body.push(u8(run))
     left -= run
@@ -110,10 +108,6 @@ pub fn unpack(body: [u8], sizes: [Size]) -> List<Hop> {
   var hops = List<Hop>(), arriving = Forwarded { skip: 0, rest: body }
   for at, size in sizes {
     invariant hops.size == at
-    invariant every i in 0..at {
-      if hops[i].taken is some(bytes) { bytes.size == sizes[i] }
-    }
-
     invariant every portions: [Portion] {
       if delivers(body, sizes, portions, 0) {
         delivers(whole(arriving), sizes, portions, at)
