@@ -96,6 +96,9 @@ pub fn Hardware.decode(self, mode: Mode, bytes: [u8]) -> List<Color> {
 
   claim means(self, mode, bytes, result)
 
+  // Colors that some bytes would give are never refused.
+  claim @can_show(mode, result)
+
   List.filled_by(@bulbs, bulb => @bulb_color(mode, bytes, bulb))
 }
 
