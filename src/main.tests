@@ -209,3 +209,22 @@ test "a reader that goes away ends the tool with 141" with scenarios {
     expect process.wait_for_exit(1m) == 141
   })
 }
+
+test "a mode line reaches every fixture of a group, or of the whole chain" with scenarios {
+  with_example(() => {
+    write_file(
+      "modes",
+      "mode guests pixels\nmode tables solid\nmode all white\ncue dim\nset all #101010",
+    )
+    expect run_command("encode plan reply modes") == CommandResult {
+      stdout: """
+        02 00 01 00 01 00 01 00 01 00 01 00 01 00 00  // opening modes
+        02 02 00 02 00 02 00 02 00 02  // mode guests pixels
+        02 01 00 01 00 01 00 01 00 01 00 01  // mode tables solid
+        02 00 00 00 00 00 00 00 00 00 00 00 00 00 00  // mode all white
+        01 00 10 00 10 00 10 00 10 00 10 00 10 00 10  // cue dim
+
+        """,
+    }
+  })
+}
