@@ -141,6 +141,20 @@ test "preview shows every table after each frame" with scenarios {
   })
 }
 
+test "preview draws the bulbs on a terminal, unless color is turned off" with scenarios {
+  with_example(() => {
+    write_file("show", "01 02 00 a6 f4 c0")
+    command = "COLORTERM=truecolor preview plan reply show"
+    expect run_command(command, has_terminal: true).stdout.contains(
+      "  \u{1b}[0;38;2;244;166;192m●●●●\u{1b}[0m          table1  solid   set      #f4a6c0\n"
+    )
+
+    piped = run_command(command).stdout
+    expect piped.contains("\n  table1  solid   set      #f4a6c0\n")
+    expect run_command("NO_COLOR=1 {command}", has_terminal: true).stdout == piped
+  })
+}
+
 test "--hops follows a message down the chain" with scenarios {
   with_example(() => {
     write_file("show", example_show)

@@ -2,8 +2,9 @@ import ./plan
 import ./rig as rigs
 
 // The plan starts the arch in solid mode, but it reports pixels mode.
-fn preview(messages: Str, view: View = View {}) -> Text {
-  planned = plan.parse("fixture arch 00000001 grb 3 solid\nfixture Sofía 00000002 rgb 1 white")
+fn preview(messages: Str, view: View = View {}, arch_bulbs: Int = 3) -> Text {
+  planned =
+    plan.parse("fixture arch 00000001 grb {arch_bulbs} solid\nfixture Sofía 00000002 rgb 1 white")
   found = planned.fixtures.map(one => Fixture { hardware: one.hardware, mode: :pixels })
   var player = Player(rigs.verify(planned, found), view), text = ""
   for line in source.lines(messages) { text.add(player.play(line)) }
@@ -55,6 +56,26 @@ test "on a color terminal, each row begins with its bulbs" {
 
     """
   expect preview(frame, View { palette: :no_color }) == preview(frame)
+}
+
+test "a terminal draws a fixture's first 24 bulbs, and the text describes them all" {
+  (bulbs, drawn) = each((2, 2), (23, 23), (24, 24), (25, 24), (200, 24))
+
+  // Each bulb's blue is its number, so the drawing shows which were chosen.
+  numbers = List.filled_by(bulbs, index => index + 1)
+  colors = numbers.map(number => "0000{number.hex(2)}")
+  drawing = numbers[..drawn].map(number => "\u{1b}[0;38;2;0;0;{number}m●").join("") + "\u{1b}[0m"
+  padding = " ".repeat(drawn - 1)
+  expect preview("01 01 00 000000\n01 00 {colors.join(" ")}", View { palette: :true_color }, bulbs)
+    == """
+      Frame on line 1
+        {"?".repeat(drawn)}  arch   pixels  skipped  not set yet
+        ·{padding}  Sofía  pixels  set      off
+      Frame on line 2
+        {drawing}  arch   pixels  set      #{colors.join(" #")}
+        ·{padding}  Sofía  pixels  skipped  off
+
+      """
 }
 
 test "a message that doesn't suit the chain is refused" {
