@@ -7,11 +7,11 @@ import ./main
 
 type Order = rgb | rbg | grb | gbr | brg | bgr
 type Mode = white | solid | pixels
-type BulbCount = Int where 1 <= it <= 3
+type BulbCount = Int where 1 <= it <= 300  // This needs both of the reply's bytes.
 
 // With so few colors, a cue often repeats what a fixture already shows.
 table Shade | hex: Str {
-  black     | "000000"
+  off       | "000000"
   gray      | "404040"
   rose      | "e0457b"
   sky       | "0102ff"
@@ -20,8 +20,17 @@ table Shade | hex: Str {
 // The mode that a fixture is really in may be neither the planned one nor the one it reported.
 data Lamp { order: Order, bulbs: BulbCount, planned: Mode, reported: Mode, actual: Mode }
 
-data Paint { target: u8, shades: [Shade; 3] }
-type Step = cue(List<Paint>) | change(target: u8, mode: Mode)
+// A number that's too large wraps around, and where there's no group yet, a lamp stands in for one.
+type Member = lamp(Size) | group(Size)
+type Target = named(Member) | all
+type Group = List<Member> where it.size > 0
+type Lamps = List<Lamp> where it.size > 0
+data Party { lamps: Lamps, groups: List<Group> }
+
+// A color, which the sheet gives by its name or in hex.
+data Ink { shade: Shade, is_named: Bool }
+data Paint { target: Target, first: Ink, rest: List<Ink> }
+type Step = cue(List<Paint>) | change(target: Target, mode: Mode)
 
 // A mode, and a color in hex for each bulb, or no colors before the first frame that sets them.
 data State { mode: Mode, colors: List<Text> = [] }
@@ -61,40 +70,106 @@ fn hop(lamp: Lamp, edit state: State, edit message: List<u8>) -> Bool {
   true
 }
 
-// The colors nearest to these that the mode can show, since a sheet with others would be refused.
-fn showable(shades: [Shade], mode: Mode, bulbs: Int) -> List<Text> {
-  List.filled_by(bulbs, bulb => match mode {
-    :white => if shades[0] is :black { "000000" } else { "404040" }
-    :solid => "{shades[0].hex}"
-    :pixels => "{shades[bulb].hex}"
+// A member's name, and the lamps that it stands for, when only the first `defined` groups exist.
+fn Party.member(self, member: Member, defined: Int) -> (Text, List<Int>) {
+  match member {
+    :group(number) if defined > 0 => {
+      index = number % defined
+      ("group{index}", @groups[index].flat_map(inner => @member(inner, index).1))
+    }
+    :group(number) | :lamp(number) => ("lamp{number % @lamps.size}", [number % @lamps.size])
+  }
+}
+
+fn Party.target(self, target: Target) -> (Text, List<Int>) {
+  match target {
+    :named(member) => @member(member, @groups.size)
+    :all => ("all", List.filled_by(@lamps.size, at => at))
+  }
+}
+
+fn Party.plan(self) -> Text {
+  var plan = ""
+  for at, lamp in @lamps {
+    plan.add("fixture lamp{at} {at.hex(8)} {lamp.order.name} {lamp.bulbs} {lamp.planned.name}\n")
+  }
+
+  for index, group in @groups {
+    plan.add("group group{index} {group.map(member => @member(member, index).0).join(" ")}\n")
+  }
+
+  plan
+}
+
+fn Party.reply(self) -> Text {
+  var reply = "03\n"
+  for at, lamp in @lamps {
+    reply.add(
+      "{Int(lamp.order).hex(2)} {Int(lamp.reported).hex(2)} {lamp.bulbs.hex(4)} {at.hex(8)}\n"
+    )
+  }
+
+  reply + "ff"
+}
+
+// The nearest pattern to this one that the lamp can show. It's the same one if that suits it.
+fn showable(pattern: [Ink], mode: Mode, bulbs: Int) -> List<Ink> {
+  first = pattern[0].shade
+  pattern.first_items(bulbs).map(ink => match mode {
+    :white => Ink { ..ink, shade: if first is :off { :off } else { :gray } }
+    :solid => Ink { ..ink, shade: first }
+    :pixels => ink
   })
 }
 
-// Returns the cue sheet, and the states that it means the chain to be in after each message.
-fn write_sheet(lamps: [Lamp], steps: [Step]) -> (Text, List<List<State>>) {
-  var sheet = "", states = lamps.map(lamp => State { mode: lamp.planned })
-  var history: List<List<State>> = [states]
+// A cue sheet, and the states that it means the chain to be in after each message.
+data Sheet { lines: List<Text>, history: List<List<State>> }
+
+fn write_sheet(party: Party, steps: [Step]) -> Sheet {
+  var states = party.lamps.map(lamp => State { mode: lamp.planned })
+  var sheet = Sheet {
+    lines: Shade.all[1..].map(shade => "color {shade.name} #{shade.hex}"),
+    history: [states],
+  }
+
   for step in steps {
     match step {
       :change(target, mode) => {
-        at = Int(target) % lamps.size
-        sheet.add("mode lamp{at} {mode.name}\n")
-        states[at].mode = mode
+        (name, members) = party.target(target)
+        sheet.lines.push("mode {name} {mode.name}")
+        for at in members { states[at].mode = mode }
       }
-      :cue(paints) => {
-        sheet.add("cue next\n")
-        for paint in paints {
-          at = Int(paint.target) % lamps.size
-          states[at].colors = showable(paint.shades, states[at].mode, lamps[at].bulbs)
-          sheet.add("set lamp{at} #{states[at].colors.join(" #")}\n")
-        }
-      }
+      :cue(paints) => sheet.add_cue(party, paints, edit states)
     }
 
-    history.push(states)
+    sheet.history.push(states)
   }
 
-  (sheet, history)
+  sheet
+}
+
+// If a lamp can't show the last pattern that the paints give it, a further line overrides that.
+fn Sheet.add_cue(edit self, party: Party, paints: [Paint], edit states: [State]) {
+  @lines.push("cue next")
+  var patterns = Map<Int, List<Ink>>()
+  for paint in paints {
+    (name, members) = party.target(paint.target)
+    pattern = [paint.first] + paint.rest
+    @add_set(name, pattern)
+    for at in members { patterns[at] = pattern }
+  }
+
+  for at, asked in patterns {
+    bulbs = party.lamps[at].bulbs
+    pattern = showable(asked, states[at].mode, bulbs)
+    if pattern != asked { @add_set("lamp{at}", pattern) }
+    states[at].colors = List.filled_by(bulbs, bulb => "{pattern[bulb % pattern.size].shade.hex}")
+  }
+}
+
+fn Sheet.add_set(edit self, name: Str, pattern: [Ink]) {
+  words = pattern.map(ink => if ink.is_named { "{ink.shade.name}" } else { "#{ink.shade.hex}" })
+  @lines.push("set {name} {words.join(" ")}")
 }
 
 // Reads the colors back from a fixture's row in the preview of a frame.
@@ -109,25 +184,14 @@ fn previewed(row: Str, bulbs: Int) -> List<Text> {
 }
 
 test "the fixtures and the preview both show what the cue sheet means" (
-  first: Lamp,
-  others: List<Lamp>,
+  party: Party,
   steps: List<Step>,
 ) with scenarios {
-  lamps = [first] + others
-  var plan = "", reply = "03\n"
-  for at, lamp in lamps {
-    plan.add("fixture lamp{at} {at.hex(8)} {lamp.order.name} {lamp.bulbs} {lamp.planned.name}\n")
-    reply.add(
-      "{Int(lamp.order).hex(2)} {Int(lamp.reported).hex(2)} {lamp.bulbs.hex(4)} {at.hex(8)}\n"
-    )
-  }
-
-  reply.add("ff")
-  (sheet, history) = write_sheet(lamps, steps)
+  Sheet { lines, history } = write_sheet(party, steps)
   scenarios.run(
     main.main,
     autostart: false,
-    files: [("plan", plan), ("reply", reply), ("cues", sheet)],
+    files: [("plan", party.plan()), ("reply", party.reply()), ("cues", lines.join("\n"))],
     () => {
       expect run_command("encode plan reply cues -o show").stderr == ""
       show = read_file("show") else panic("the show was saved")
@@ -135,11 +199,11 @@ test "the fixtures and the preview both show what the cue sheet means" (
       sections = preview.split_text("\n\n").list()
       expect show.lines().size == history.size and sections.size == history.size
 
-      var states = lamps.map(lamp => State { mode: lamp.actual })
+      var states = party.lamps.map(lamp => State { mode: lamp.actual })
       for index, line in show.lines() {
         var message =
           codec.from_hex(line.cut('/').0.replace(" ", "")) else panic("a message is hex")
-        for at, lamp in lamps {
+        for at, lamp in party.lamps {
           before = states[at].colors
           took = hop(lamp, edit states[at], edit message)
           if message[0] == 1 {
