@@ -2,7 +2,7 @@
 // no code with the program: it copies the message at every hop, and finds each color's byte from
 // the letters of its order.
 import codec
-import server/scenarios { read_file, run_command }
+import server/scenarios { CommandResult, read_file, run_command }
 import ./main
 
 type Order = rgb | rbg | grb | gbr | brg | bgr
@@ -70,22 +70,34 @@ fn hop(lamp: Lamp, edit state: State, edit message: List<u8>) -> Bool {
   true
 }
 
-// A member's name, and the lamps that it stands for, when only the first `defined` groups exist.
-fn Party.member(self, member: Member, defined: Int) -> (Text, List<Int>) {
+// A member's name, when only the first `defined` groups exist.
+fn Party.member_name(self, member: Member, defined: Int) -> Text {
   match member {
-    :group(number) if defined > 0 => {
-      index = number % defined
-      ("group{index}", @groups[index].flat_map(inner => @member(inner, index).1))
-    }
-    :group(number) | :lamp(number) => ("lamp{number % @lamps.size}", [number % @lamps.size])
+    :group(number) if defined > 0 => "group{number % defined}"
+    :group(number) | :lamp(number) => "lamp{number % @lamps.size}"
   }
 }
 
-fn Party.target(self, target: Target) -> (Text, List<Int>) {
+fn Party.target_name(self, target: Target) -> Text {
   match target {
-    :named(member) => @member(member, @groups.size)
-    :all => ("all", List.filled_by(@lamps.size, at => at))
+    :named(member) => @member_name(member, @groups.size)
+    :all => "all"
   }
+}
+
+// The lamps that each name stands for.
+type Names = Map<Text, List<Int>>
+
+fn Party.names(self) -> Names {
+  var names = Names()
+  names["all"] = List.filled_by(@lamps.size, at => at)
+  for at in 0..@lamps.size { names["lamp{at}"] = [at] }
+  for index, group in @groups {
+    members = group.flat_map(member => copy names[@member_name(member, index)])
+    names["group{index}"] = names["all"].filter(at => members.has(at))
+  }
+
+  names
 }
 
 fn Party.plan(self) -> Text {
@@ -95,7 +107,7 @@ fn Party.plan(self) -> Text {
   }
 
   for index, group in @groups {
-    plan.add("group group{index} {group.map(member => @member(member, index).0).join(" ")}\n")
+    plan.add("group group{index} {group.map(member => @member_name(member, index)).join(" ")}\n")
   }
 
   plan
@@ -122,24 +134,42 @@ fn showable(pattern: [Ink], mode: Mode, bulbs: Int) -> List<Ink> {
   })
 }
 
-// A cue sheet, and the states that it means the chain to be in after each message.
-data Sheet { lines: List<Text>, history: List<List<State>> }
+// Why a lamp can't show a pattern of this length.
+fn objection(length: Int, mode: Mode, bulbs: Int) -> Text {
+  if length > bulbs {
+    "has {bulbs.with_noun("bulb", "bulbs")}, so it can't show {length} colors"
+  } else if mode is :white {
+    "is in white mode here, which shows one shade of white, such as #404040"
+  } else {
+    "is in solid mode here, which shows one color on all its bulbs"
+  }
+}
 
-fn write_sheet(party: Party, steps: [Step]) -> Sheet {
+// A cue sheet, and the states that it means the chain to be in after each message.
+data Sheet {
+  lines: List<Text>,
+  history: List<List<State>>,
+  mistakes: List<Text> = [],  // One for each lamp that's left with a pattern that it can't show.
+}
+
+// Every cue suits the lamps, except perhaps the step at `careless_at`.
+fn write_sheet(party: Party, steps: [Step], careless_at: Int? = none) -> Sheet {
+  names = party.names()
   var states = party.lamps.map(lamp => State { mode: lamp.planned })
   var sheet = Sheet {
     lines: Shade.all[1..].map(shade => "color {shade.name} #{shade.hex}"),
     history: [states],
   }
 
-  for step in steps {
+  for index, step in steps {
     match step {
       :change(target, mode) => {
-        (name, members) = party.target(target)
+        name = party.target_name(target)
         sheet.lines.push("mode {name} {mode.name}")
-        for at in members { states[at].mode = mode }
+        for at in names[name] { states[at].mode = mode }
       }
-      :cue(paints) => sheet.add_cue(party, paints, edit states)
+      :cue(paints) =>
+        sheet.add_cue(party, names, paints, edit states, is_careless: careless_at == index)
     }
 
     sheet.history.push(states)
@@ -148,21 +178,34 @@ fn write_sheet(party: Party, steps: [Step]) -> Sheet {
   sheet
 }
 
-// If a lamp can't show the last pattern that the paints give it, a further line overrides that.
-fn Sheet.add_cue(edit self, party: Party, paints: [Paint], edit states: [State]) {
+// If a lamp can't show the last pattern that the paints give it, a further line overrides that,
+// unless the cue is careless.
+fn Sheet.add_cue(
+  edit self,
+  party: Party,
+  names: Names,
+  paints: [Paint],
+  edit states: [State],
+  is_careless: Bool,
+) {
   @lines.push("cue next")
-  var patterns = Map<Int, List<Ink>>()
+  var patterns = Map<Int, (List<Ink>, Int)>()
   for paint in paints {
-    (name, members) = party.target(paint.target)
+    name = party.target_name(paint.target)
     pattern = [paint.first] + paint.rest
     @add_set(name, pattern)
-    for at in members { patterns[at] = pattern }
+    for at in names[name] { patterns[at] = (pattern, @lines.size) }
   }
 
-  for at, asked in patterns {
+  for at, (asked, line) in patterns {
     bulbs = party.lamps[at].bulbs
     pattern = showable(asked, states[at].mode, bulbs)
-    if pattern != asked { @add_set("lamp{at}", pattern) }
+    if pattern != asked and is_careless {
+      @mistakes.push("cues:{line}: lamp{at} {objection(asked.size, states[at].mode, bulbs)}")
+    } else if pattern != asked {
+      @add_set("lamp{at}", pattern)
+    }
+
     states[at].colors = List.filled_by(bulbs, bulb => "{pattern[bulb % pattern.size].shade.hex}")
   }
 }
@@ -183,38 +226,65 @@ fn previewed(row: Str, bulbs: Int) -> List<Text> {
   )
 }
 
+fn with_files(party: Party, sheet: Sheet, scene: fn()) {
+  scenarios.run(
+    main.main,
+    autostart: false,
+    files: [("plan", party.plan()), ("reply", party.reply()), ("cues", sheet.lines.join("\n"))],
+    scene,
+  )
+}
+
 test "the fixtures and the preview both show what the cue sheet means" (
   party: Party,
   steps: List<Step>,
 ) with scenarios {
-  Sheet { lines, history } = write_sheet(party, steps)
-  scenarios.run(
-    main.main,
-    autostart: false,
-    files: [("plan", party.plan()), ("reply", party.reply()), ("cues", lines.join("\n"))],
-    () => {
-      expect run_command("encode plan reply cues -o show").stderr == ""
-      show = read_file("show") else panic("the show was saved")
-      preview = run_command("preview plan reply show").stdout
-      sections = preview.split_text("\n\n").list()
-      expect show.lines().size == history.size and sections.size == history.size
+  sheet = write_sheet(party, steps)
+  with_files(party, sheet, () => {
+    expect run_command("encode plan reply cues -o show").stderr == ""
+    show = read_file("show") else panic("the show was saved")
+    preview = run_command("preview plan reply show").stdout
+    sections = preview.split_text("\n\n").list()
+    expect show.lines().size == sheet.history.size and sections.size == sheet.history.size
 
-      var states = party.lamps.map(lamp => State { mode: lamp.actual })
-      for index, line in show.lines() {
-        var message =
-          codec.from_hex(line.cut('/').0.replace(" ", "")) else panic("a message is hex")
-        for at, lamp in party.lamps {
-          before = states[at].colors
-          took = hop(lamp, edit states[at], edit message)
-          if message[0] == 1 {
-            expect took == (states[at].colors != before)
-            expect previewed(sections[index].lines()[1 + at], lamp.bulbs) == states[at].colors
-          }
+    var states = party.lamps.map(lamp => State { mode: lamp.actual })
+    for index, line in show.lines() {
+      var message = codec.from_hex(line.cut('/').0.replace(" ", "")) else panic("a message is hex")
+      for at, lamp in party.lamps {
+        before = states[at].colors
+        took = hop(lamp, edit states[at], edit message)
+        if message[0] == 1 {
+          expect took == (states[at].colors != before)
+          expect previewed(sections[index].lines()[1 + at], lamp.bulbs) == states[at].colors
         }
-
-        expect message.size == 1
-        expect states == history[index]
       }
-    },
-  )
+
+      expect message.size == 1
+      expect states == sheet.history[index]
+    }
+  })
+}
+
+// Where a cue has several mistakes, no rule says which one is named.
+test "a cue is refused, at its line, just when a lamp can't show its last pattern" (
+  party: Party,
+  earlier: List<Step>,
+  paints: List<Paint>,
+  later: List<Step>,
+) with scenarios {
+  sheet = write_sheet(party, earlier + [:cue(paints)] + later, careless_at: earlier.size)
+  refusals = sheet.mistakes.map(mistake => CommandResult {
+    exit_code: 2,
+    stderr: "partylights: {mistake}\n",
+  })
+
+  with_files(party, sheet, () => {
+    outcome = run_command("encode plan reply cues -o show")
+    if refusals.is_empty() {
+      expect outcome == CommandResult {}
+    } else {
+      expect refusals.has(outcome)
+      expect read_file("show") is none
+    }
+  })
 }
