@@ -35,27 +35,31 @@ type Step = cue(List<Paint>) | change(target: Target, mode: Mode)
 // A mode, and a color in hex for each bulb, or no colors before the first frame that sets them.
 data State { mode: Mode, colors: List<Text> = [] }
 
-// Takes this fixture's part from the front of the message, and returns whether it had one.
-fn hop(lamp: Lamp, edit state: State, edit message: List<u8>) -> Bool {
-  if message.size == 1 { return false }
-  if message[1] > 0 {
-    message[1] -= 1
-    if message[1] == 0 { message.remove_range(1, 2) }
-    return false
-  }
-
-  if message[0] == 2 {
-    state.mode = Mode.all[message[2]]
-    message.remove_range(1, 3)
-    return true
-  }
-
-  size = match state.mode {
+fn portion_size(lamp: Lamp, mode: Mode) -> Int {
+  match mode {
     :white => 1
     :solid => 3
     :pixels => 3 * lamp.bulbs
   }
+}
 
+// Takes this fixture's part from the front of the message, and returns it if it had one.
+fn hop(lamp: Lamp, edit state: State, edit message: List<u8>) -> List<u8>? {
+  if message.size == 1 { return none }
+  if message[1] > 0 {
+    message[1] -= 1
+    if message[1] == 0 { message.remove_range(1, 2) }
+    return none
+  }
+
+  if message[0] == 2 {
+    code = message[2]
+    state.mode = Mode.all[code]
+    message.remove_range(1, 3)
+    return [code]
+  }
+
+  size = portion_size(lamp, state.mode)
   own = copy message[2..2 + size]
   message.remove_range(1, 2 + size)
   state.colors = List.filled_by(lamp.bulbs, bulb => codec.hex("rgb".bytes.map(letter => {
@@ -67,7 +71,7 @@ fn hop(lamp: Lamp, edit state: State, edit message: List<u8>) -> Bool {
     }
   })))
 
-  true
+  own
 }
 
 // A member's name, when only the first `defined` groups exist.
@@ -226,6 +230,20 @@ fn previewed(row: Str, bulbs: Int) -> List<Text> {
   )
 }
 
+// What `--hops` prints of some bytes.
+fn first_nine(bytes: [u8]) -> Text {
+  start = bytes.first_items(9).map(byte => byte.hex(2)).join(" ")
+  if bytes.size > 9 { "{start} +{bytes.size - 9} more" } else { start }
+}
+
+// The rows of each table that's printed, without the spaces that line up their columns.
+fn tables(printed: Str) -> List<List<Text>> {
+  printed.split_text("\n\n").map(section => {
+    rows = section.lines().filter(line => line.starts_with(" "))
+    rows.map(row => row.words().list().join(" "))
+  })
+}
+
 fn with_files(party: Party, sheet: Sheet, scene: fn()) {
   scenarios.run(
     main.main,
@@ -235,34 +253,68 @@ fn with_files(party: Party, sheet: Sheet, scene: fn()) {
   )
 }
 
-test "the fixtures and the preview both show what the cue sheet means" (
-  party: Party,
-  steps: List<Step>,
-) with scenarios {
+fn check_show(party: Party, steps: [Step]) {
   sheet = write_sheet(party, steps)
   with_files(party, sheet, () => {
-    expect run_command("encode plan reply cues -o show").stderr == ""
+    expect run_command("encode plan reply cues -o show") == CommandResult {}
     show = read_file("show") else panic("the show was saved")
-    preview = run_command("preview plan reply show").stdout
-    sections = preview.split_text("\n\n").list()
-    expect show.lines().size == sheet.history.size and sections.size == sheet.history.size
+    plain = tables(run_command("preview plan reply show").stdout)
+    with_hops = tables(run_command("preview plan reply show --hops").stdout)
+    count = sheet.history.size
+    expect show.lines().size == count and plain.size == count and with_hops.size == 2 * count
 
     var states = party.lamps.map(lamp => State { mode: lamp.actual })
     for index, line in show.lines() {
       var message = codec.from_hex(line.cut('/').0.replace(" ", "")) else panic("a message is hex")
+      var hop_rows = List<Text>(), mode_rows = List<Text>()
       for at, lamp in party.lamps {
-        before = states[at].colors
-        took = hop(lamp, edit states[at], edit message)
+        edit state = states[at]
+        before = state.colors
+        taken = hop(lamp, edit state, edit message)
+        action = if taken is some(bytes) { "takes {first_nine(bytes)}" } else { "skips" }
+        hop_rows.push("lamp{at} {action} forwards {first_nine(message)}")
         if message[0] == 1 {
-          expect took == (states[at].colors != before)
-          expect previewed(sections[index].lines()[1 + at], lamp.bulbs) == states[at].colors
+          row = plain[index][at]
+          expect (taken is none) == (state.colors == before)
+          expect row.starts_with(
+            "lamp{at} {state.mode.name} {if taken is none { "skipped" } else { "set" }} "
+          )
+          expect previewed(row, lamp.bulbs) == state.colors
+        } else if taken is not none {
+          size = portion_size(lamp, state.mode).with_noun("byte", "bytes")
+          mode_rows.push("lamp{at} {state.mode.name} now takes {size}")
         }
       }
 
       expect message.size == 1
       expect states == sheet.history[index]
+      expect with_hops[2 * index] == hop_rows
+      expect with_hops[2 * index + 1] == plain[index]
+      if message[0] == 2 { expect plain[index] == mode_rows }
     }
   })
+}
+
+test "the fixtures and the preview both show what the cue sheet means" (
+  party: Party,
+  steps: List<Step>,
+) with scenarios {
+  check_show(party, steps)
+}
+
+// Drawn chains are seldom long enough for a skip to need a second count.
+test "a show skips hundreds of fixtures to reach the last" with scenarios {
+  skipped = each(255, 256, 511)
+  lamp = Lamp { order: :gbr, bulbs: 5, planned: :white, reported: :solid, actual: :pixels }
+  last = Target.named(:lamp(skipped))
+  stripes = Paint {
+    target: last,
+    first: Ink { shade: :rose, is_named: true },
+    rest: [Ink { shade: :sky, is_named: false }],
+  }
+
+  party = Party { lamps: List.filled(skipped + 1, lamp), groups: [] }
+  check_show(party, [:change(last, :pixels), :cue([stripes])])
 }
 
 // Where a cue has several mistakes, no rule says which one is named.
