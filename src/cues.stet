@@ -3,7 +3,7 @@
 import codec
 import unicode
 import ./chain { Lights }
-import ./fixture { Color, Mode }
+import ./fixture { Bulbs, Color, Mode }
 import ./plan { Plan, Planned, parse_mode }
 import ./source { Line }
 
@@ -11,8 +11,11 @@ pub type Step = cue(Cue) | setup(Setup)
 
 pub data Cue { name: Text, settings: List<Setting> = [] }
 
-// A `set` line. Its pattern repeats along each fixture's bulbs.
-pub data Setting { line: Int, positions: [Size], pattern: List<Color> }
+// Colors that repeat along a fixture's bulbs.
+pub type Pattern = List<Color> where it.size > 0
+
+// A `set` line.
+pub data Setting { line: Int, positions: [Size], pattern: Pattern }
 
 // A `mode` line.
 pub data Setup { target: Text, positions: [Size], mode: Mode }
@@ -50,16 +53,66 @@ pub fn parse(text: Str, plan: Plan) -> List<Step> {
 
 // The colors that the cue gives each fixture. Where several lines name a fixture, the last wins.
 pub fn Cue.wanted(self, plan: Plan) -> List<Lights> {
+  claim if succeeds {
+    result.size == plan.fixtures.size and every at, planned in plan.fixtures {
+      result[at] == @colors_at(at, planned.hardware.bulbs)
+    }
+  }
+
+  claim succeeds == every at, planned in plan.fixtures { @fits(at, planned.hardware.bulbs) }
+
   var wanted = List<Lights>.filled(plan.fixtures.size, none)
-  for setting in reverse @settings {
-    for position in setting.positions {
+  for index, setting in reverse @settings {
+    invariant wanted.size == plan.fixtures.size
+    invariant every at, planned in plan.fixtures {
+      if wanted[at] is none {
+        every later in index..@settings.size { not @settings[later].names(at) }
+      } else {
+        wanted[at] == @colors_at(at, planned.hardware.bulbs) and @fits(at, planned.hardware.bulbs)
+      }
+    }
+
+    for done, position in setting.positions {
+      invariant wanted.size == plan.fixtures.size
+      invariant every at, planned in plan.fixtures {
+        if wanted[at] is none {
+          (every later in index + 1..@settings.size { not @settings[later].names(at) })
+            and every earlier in 0..done { setting.positions[earlier] != at }
+        } else {
+          wanted[at] == @colors_at(at, planned.hardware.bulbs) and @fits(at, planned.hardware.bulbs)
+        }
+      }
+
       if wanted[position] is none {
+        prove setting.names(position)
+        prove @pattern_at(position) == setting.pattern
         wanted[position] = setting.colors_for(plan.fixtures[position])
       }
     }
   }
 
   wanted
+}
+
+spec fn Setting.names(self, position: Int) -> Bool {
+  any named in @positions { named == position }
+}
+
+// The pattern on the last line that names this fixture, if any does.
+spec fn Cue.pattern_at(self, position: Int) -> Pattern? {
+  @settings.last_where(setting => setting.names(position))?.pattern
+}
+
+// What the cue means each of this fixture's bulbs to show.
+pub spec fn Cue.colors_at(self, position: Int, bulbs: Bulbs) -> Lights {
+  pattern = try @pattern_at(position)
+  range_list(0, bulbs).map(bulb => pattern[bulb % pattern.size])
+}
+
+// Whether this fixture has a bulb for each color that it's given.
+pub spec fn Cue.fits(self, position: Int, bulbs: Bulbs) -> Bool {
+  pattern = @pattern_at(position) else return true
+  pattern.size <= bulbs
 }
 
 // The line that gives this fixture its colors, if any does.
