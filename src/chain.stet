@@ -16,6 +16,19 @@ pub type Fault = unknown_kind | unknown_mode(position: Int, code: u8)
 
 // Passes a message down the chain, and returns what happened at each hop.
 pub fn receive(edit chain: [Fixture], message: [u8]) -> List<wire.Hop> {
+  // Whoever wrote the message, the hops are the ones that its bytes make, and each fixture acts on
+  // just the bytes that it takes.
+  claim if succeeds {
+    if message[0] == frame_kind {
+      wire.travels(message[1..], frame_sizes(old chain), result)
+        and every i in 0..chain.size { took_colors((old chain)[i], result[i].taken, chain[i]) }
+    } else {
+      message[0] == setup_kind
+        and wire.travels(message[1..], setup_sizes(old chain), result)
+        and every i in 0..chain.size { took_mode((old chain)[i], result[i].taken, chain[i]) }
+    }
+  }
+
   kind = message.first() else fail Fault.unknown_kind
   if kind == frame_kind { return receive_frame(edit chain, message[1..]) }
   if kind == setup_kind { return receive_setup(edit chain, message[1..]) }
@@ -76,13 +89,14 @@ fn receive_setup(edit chain: [Fixture], body: [u8]) -> List<wire.Hop> {
 spec fn took_colors(before: Fixture, portion: wire.Portion, after: Fixture) -> Bool {
   bytes = portion else return after == before
   after.hardware == before.hardware
+    and after.mode == before.mode
     and after.lights is some(colors)
     and means(before.hardware, before.mode, bytes, colors)
 }
 
 spec fn took_mode(before: Fixture, portion: wire.Portion, after: Fixture) -> Bool {
   bytes = portion else return after == before
-  after.hardware == before.hardware and bytes == [after.mode.code]
+  after.hardware == before.hardware and after.lights == before.lights and bytes == [after.mode.code]
 }
 
 spec fn is_mode_or_skip(portion: wire.Portion) -> Bool {

@@ -49,9 +49,7 @@ fn Player.hops_table(self, kind: u8, hops: [Hop]) -> Text {
   var rows = List<List<Text>>()
   for at, hop in hops {
     action = if hop.taken is some(bytes) { "takes {abridged(bytes, bytes.size)}" } else { "skips" }
-    var start: List<u8> = [kind]
-    if hop.forwarded.skip > 0 { start.push(hop.forwarded.skip) }
-    start.extend(hop.forwarded.rest.first_items(bytes_shown))
+    start = [kind] + hop.forwarded.first_bytes(bytes_shown)
     rows.push(["  {@names[at]}", action, "forwards {abridged(start, 1 + hop.forwarded.size())}"])
   }
 

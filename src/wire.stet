@@ -49,6 +49,26 @@ spec fn after_skip(body: [u8]) -> [u8] {
   }
 }
 
+// Whether these are the hops that `body` makes under that rule, with nothing left over.
+pub spec fn travels(body: [u8], sizes: [Size], hops: [Hop]) -> Bool {
+  hops.size == sizes.size
+    and reaching(body, hops, hops.size).size == 0
+    and every at in 0..hops.size { is_hop(reaching(body, hops, at), sizes[at], hops[at]) }
+}
+
+// Each fixture gets what the one before it forwards.
+spec fn reaching(body: [u8], hops: [Hop], at: Int) -> [u8] {
+  if 0 < at <= hops.size { whole(hops[at - 1].forwarded) } else { body }
+}
+
+spec fn is_hop(arriving: [u8], size: Int, hop: Hop) -> Bool {
+  if hop.taken is some(bytes) {
+    bytes.size == size and arriving == [0] + bytes + whole(hop.forwarded)
+  } else {
+    (arriving.size == 0 or arriving[0] != 0) and whole(hop.forwarded) == after_skip(arriving)
+  }
+}
+
 // Whether each portion has the size that its fixture takes.
 pub spec fn fit(portions: [Portion], sizes: [Size]) -> Bool {
   portions.size == sizes.size and every i in 0..sizes.size {
@@ -98,6 +118,8 @@ pub fn unpack(body: [u8], sizes: [Size]) -> List<Hop> {
     }
   }
 
+  claim if succeeds { travels(body, sizes, result) }
+
   // Whenever the rule delivers some portions, those are the ones that are found.
   claim every portions: [Portion] {
     if delivers(body, sizes, portions, 0) {
@@ -108,6 +130,8 @@ pub fn unpack(body: [u8], sizes: [Size]) -> List<Hop> {
   var hops = List<Hop>(), arriving = Forwarded { skip: 0, rest: body }
   for at, size in sizes {
     invariant hops.size == at
+    invariant whole(arriving) == reaching(body, hops, at)
+    invariant every i in 0..at { is_hop(reaching(body, hops, i), sizes[i], hops[i]) }
     invariant every portions: [Portion] {
       if delivers(body, sizes, portions, 0) {
         delivers(whole(arriving), sizes, portions, at)
@@ -127,6 +151,8 @@ pub fn unpack(body: [u8], sizes: [Size]) -> List<Hop> {
 
 // What a fixture that takes `size` bytes does with this body, or none if its portion is cut short.
 fn Forwarded.hop(self, size: Size) -> Hop? {
+  claim if result is some(hop) { is_hop(whole(self), size, hop) }
+
   if @skip > 0 { return skipping(@skip, @rest) }
   first = @rest.first() else return Hop { taken: none, forwarded: self }
   if first != take_marker { return skipping(first, @rest[1..]) }
@@ -141,7 +167,20 @@ fn skipping(count: u8, rest: [u8]) -> Hop {
 }
 
 pub fn Forwarded.size(self) -> Int {
+  claim result == whole(self).size
+
   @rest.size + if @skip > 0 { 1 } else { 0 }
+}
+
+// The body's first `count` bytes, or all of them if it's shorter.
+pub fn Forwarded.first_bytes(self, count: Size) -> List<u8> {
+  claim result == whole(self)[..min(count, whole(self).size)]
+
+  var bytes = List<u8>()
+  if @skip > 0 { bytes.push(@skip) }
+  bytes.extend(@rest.first_items(count))
+  bytes.truncate(count)
+  bytes
 }
 
 // The rest of this file is only for the proofs.
