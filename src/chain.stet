@@ -29,6 +29,16 @@ pub fn receive(edit chain: [Fixture], message: [u8]) -> List<wire.Hop> {
     }
   }
 
+  claim every after: [Fixture] {
+    if leads(old chain, message, after) {
+      succeeds
+        and chain == after
+        and if message[0] == frame_kind {
+          every i in 0..chain.size { (result[i].taken is none) == (chain[i] == (old chain)[i]) }
+        }
+    }
+  }
+
   kind = message.first() else fail Fault.unknown_kind
   if kind == frame_kind { return receive_frame(edit chain, message[1..]) }
   if kind == setup_kind { return receive_setup(edit chain, message[1..]) }
@@ -84,6 +94,31 @@ fn receive_setup(edit chain: [Fixture], body: [u8]) -> List<wire.Hop> {
   }
 
   hops
+}
+
+// Whether the protocol has this message take a chain from `before` to `after`. If it's a frame, it
+// also has to skip every fixture that doesn't change.
+pub spec fn leads(before: [Fixture], message: [u8], after: [Fixture]) -> Bool {
+  any portions: [wire.Portion] { leads_by(before, message, portions, after) }
+}
+
+pub spec fn leads_by(
+  before: [Fixture],
+  message: [u8],
+  portions: [wire.Portion],
+  after: [Fixture],
+) -> Bool {
+  if message.size == 0 or portions.size != before.size or after.size != before.size { return false }
+  if message[0] == frame_kind {
+    wire.delivers(message[1..], frame_sizes(before), portions, 0) and every i in 0..before.size {
+      took_colors(before[i], portions[i], after[i])
+        and (portions[i] is none or after[i] != before[i])
+    }
+  } else {
+    message[0] == setup_kind
+      and wire.delivers(message[1..], setup_sizes(before), portions, 0)
+      and every i in 0..before.size { took_mode(before[i], portions[i], after[i]) }
+  }
 }
 
 spec fn took_colors(before: Fixture, portion: wire.Portion, after: Fixture) -> Bool {

@@ -1,6 +1,8 @@
 // Builds the messages that take a chain from what it's doing to what's wanted.
 
-import ./chain { Fixture, Lights, frame_kind, frame_sizes, receive, setup_kind, setup_sizes }
+import ./chain {
+  Fixture, Lights, frame_kind, frame_sizes, leads, leads_by, receive, setup_kind, setup_sizes,
+}
 import ./fixture { Mode, means }
 import ./wire
 
@@ -15,7 +17,14 @@ pub fn frame(fixtures: [Fixture], wanted: [Lights]) -> List<u8> {
     if wanted[i] is some(colors) { fixtures[i].hardware.can_show(fixtures[i].mode, colors) }
   }
 
-  [frame_kind] + wire.pack(frame_portions(fixtures, wanted))
+  claim if succeeds { leads(fixtures, result, with_lights(fixtures, wanted)) }
+
+  portions = frame_portions(fixtures, wanted)
+  message = [frame_kind] + wire.pack(portions)
+  proof wire.packing_delivers(portions, frame_sizes(fixtures))
+  prove message[1..] == wire.packed(portions, 0, 0)
+  prove leads_by(fixtures, message, portions, with_lights(fixtures, wanted))
+  message
 }
 
 fn frame_portions(fixtures: [Fixture], wanted: [Lights]) -> List<wire.Portion> {
@@ -47,13 +56,45 @@ fn portion(fixture: Fixture, wanted: Lights) -> wire.Portion {
 }
 
 // Builds a setup message. A fixture is skipped if it has no mode here.
-pub fn setup(modes: [Mode?]) -> List<u8> { [setup_kind] + wire.pack(setup_portions(modes)) }
+pub fn setup(modes: [Mode?]) -> List<u8> {
+  claim every fixtures: [Fixture] {
+    if fixtures.size == modes.size { leads(fixtures, result, with_modes(fixtures, modes)) }
+  }
+
+  portions = setup_portions(modes)
+  message = [setup_kind] + wire.pack(portions)
+  prove message[1..] == wire.packed(portions, 0, 0)
+  prove every fixtures: [Fixture] {
+    if fixtures.size == modes.size { leads(fixtures, message, with_modes(fixtures, modes)) }
+  } by {
+    wire.packing_delivers(portions, setup_sizes(fixtures))
+    prove leads_by(fixtures, message, portions, with_modes(fixtures, modes))
+  }
+
+  message
+}
 
 fn setup_portions(modes: [Mode?]) -> List<wire.Portion> { modes.map(mode => mode_portion(mode)) }
 
 fn mode_portion(mode: Mode?) -> wire.Portion { [(try mode).code] }
 
 // The rest of this file states what these messages do to a chain, for every chain.
+
+pub spec fn with_lights(fixtures: [Fixture], wanted: [Lights]) -> [Fixture] {
+  range_list(0, fixtures.size).map(at => {
+    if wanted.get(at) is some(some(colors)) {
+      Fixture { ..fixtures[at], lights: colors }
+    } else {
+      fixtures[at]
+    }
+  })
+}
+
+pub spec fn with_modes(fixtures: [Fixture], modes: [Mode?]) -> [Fixture] {
+  range_list(0, fixtures.size).map(at => {
+    if modes.get(at) is some(some(mode)) { Fixture { ..fixtures[at], mode } } else { fixtures[at] }
+  })
+}
 
 spec fn carries(portion: wire.Portion, fixture: Fixture, wanted: Lights) -> Bool {
   is_unchanged = wanted is none or wanted == fixture.lights

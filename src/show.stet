@@ -1,6 +1,6 @@
 // Turns a cue sheet's steps into the messages of a show, and writes those as text.
 
-import ./chain { Fixture }
+import ./chain { Fixture, leads }
 import ./compose
 import ./cues { Cue, Setup, Step }
 import ./fixture { Mode }
@@ -11,23 +11,57 @@ import ./source
 pub data Message { bytes: List<u8>, label: Text }
 
 pub fn encode(rig: Rig, steps: [Step]) -> List<Message> {
+  // There's an opening message and one for each step, and each does just what the sheet means.
+  claim if succeeds {
+    result.size == steps.size + 1
+      and leads(rig.fixtures, result[0].bytes, meant(rig, steps, 0))
+      and every at in 0..steps.size {
+        leads(meant(rig, steps, at), result[at + 1].bytes, meant(rig, steps, at + 1))
+      }
+  }
+
+  // A sheet is refused just if one of its cues doesn't suit the modes that are in force there.
+  claim succeeds == every at in 0..steps.size { suits(steps[at], meant(rig, steps, at)) }
+
   var fixtures = copy rig.fixtures, messages = List<Message>()
   send(edit fixtures, edit messages, opening(rig.plan))
-  for step in steps {
-    message = match step {
-      :cue(cue) => frame(rig.plan, fixtures, cue)
-      :setup(change) => setup(rig.plan, change)
+  for done, step in steps {
+    invariant fixtures == meant(rig, steps, done)
+    invariant messages.size == done + 1
+    invariant leads(rig.fixtures, messages[0].bytes, meant(rig, steps, 0))
+    invariant every at in 0..done {
+      leads(meant(rig, steps, at), messages[at + 1].bytes, meant(rig, steps, at + 1))
     }
 
+    invariant every at in 0..done { suits(steps[at], meant(rig, steps, at)) }
+
+    message = message_for(rig.plan, fixtures, step)
     send(edit fixtures, edit messages, message)
   }
 
   messages
 }
 
+fn message_for(plan: Plan, fixtures: [Fixture], step: Step) -> Message {
+  proved require is_wired_as(plan, fixtures)
+
+  claim succeeds == suits(step, fixtures)
+  claim if succeeds { leads(fixtures, result.bytes, after_step(fixtures, step)) }
+
+  match step {
+    :cue(cue) => frame(plan, fixtures, cue)
+    :setup(change) => setup(plan, change)
+  }
+}
+
 // Each message is played on a copy of the chain, so that the next is built for the modes and the
 // lights that it leaves.
 fn send(edit fixtures: [Fixture], edit messages: List<Message>, take message: Message) {
+  claim messages == old messages + [old message]
+  claim every after: [Fixture] {
+    if leads(old fixtures, (old message).bytes, after) { fixtures == after }
+  }
+
   _ = chain.receive(edit fixtures, message.bytes) catch _ {
     panic("the chain accepts every message that's composed for it")
   }
@@ -38,18 +72,46 @@ fn send(edit fixtures: [Fixture], edit messages: List<Message>, take message: Me
 // This skips nobody, even if the reply has them in the right mode. A rehearsal may have changed
 // their modes since the reply was saved.
 fn opening(plan: Plan) -> Message {
+  claim every fixtures: [Fixture] {
+    if fixtures.size == plan.fixtures.size { leads(fixtures, result.bytes, opened(plan, fixtures)) }
+  }
+
   modes = plan.fixtures.map(planned => some(planned.mode))
+  prove every fixtures: [Fixture] {
+    if fixtures.size == plan.fixtures.size {
+      compose.with_modes(fixtures, modes) == opened(plan, fixtures)
+    }
+  }
+
   Message { bytes: compose.setup(modes), label: "opening modes" }
 }
 
 fn setup(plan: Plan, change: Setup) -> Message {
+  claim every fixtures: [Fixture] {
+    if fixtures.size == plan.fixtures.size {
+      leads(fixtures, result.bytes, after_setup(fixtures, change))
+    }
+  }
+
   var modes = List<Mode?>.filled(plan.fixtures.size, none)
   for position in change.positions { modes[position] = change.mode }
+  prove every fixtures: [Fixture] {
+    if fixtures.size == plan.fixtures.size {
+      compose.with_modes(fixtures, modes) == after_setup(fixtures, change)
+    }
+  }
+
   Message { bytes: compose.setup(modes), label: "mode {change.target} {change.mode.name}" }
 }
 
 fn frame(plan: Plan, fixtures: [Fixture], cue: Cue) -> Message {
+  proved require is_wired_as(plan, fixtures)
+
+  claim succeeds == cue_suits(cue, fixtures)
+  claim if succeeds { leads(fixtures, result.bytes, after_cue(fixtures, cue)) }
+
   wanted = cue.wanted(plan)
+  prove compose.with_lights(fixtures, wanted) == after_cue(fixtures, cue)
   bytes = compose.frame(fixtures, wanted) catch compose.CannotShow { position } {
     name = plan.fixtures[position].name
     mode = fixtures[position].mode
@@ -70,4 +132,62 @@ pub fn to_text(messages: [Message]) -> Text {
   }
 
   text
+}
+
+// The rest of this file says what a cue sheet means, without any bytes.
+
+// The chain as the sheet means it to be, after the opening and the first `count` steps.
+spec fn meant(rig: Rig, steps: [Step], count: Int) -> [Fixture] {
+  decreases count
+  claim is_wired_as(rig.plan, result)
+
+  if not 0 < count <= steps.size { return opened(rig.plan, rig.fixtures) }
+  after_step(meant(rig, steps, count - 1), steps[count - 1])
+}
+
+spec fn opened(plan: Plan, fixtures: [Fixture]) -> [Fixture] {
+  range_list(0, min(fixtures.size, plan.fixtures.size))
+    .map(at => Fixture { ..fixtures[at], mode: plan.fixtures[at].mode })
+}
+
+spec fn after_step(fixtures: [Fixture], step: Step) -> [Fixture] {
+  match step {
+    :cue(cue) => after_cue(fixtures, cue)
+    :setup(change) => after_setup(fixtures, change)
+  }
+}
+
+// A cue changes the lights of the fixtures that it names, and nothing else.
+spec fn after_cue(fixtures: [Fixture], cue: Cue) -> [Fixture] {
+  range_list(0, fixtures.size).map(at => {
+    before = fixtures[at]
+    Fixture { ..before, lights: cue.colors_at(at, before.hardware.bulbs) else before.lights }
+  })
+}
+
+// A mode line changes the modes of the fixtures that it names, and nothing else.
+spec fn after_setup(fixtures: [Fixture], change: Setup) -> [Fixture] {
+  range_list(0, fixtures.size).map(at => {
+    is_named = any position in change.positions { position == at }
+    if is_named { Fixture { ..fixtures[at], mode: change.mode } } else { fixtures[at] }
+  })
+}
+
+spec fn suits(step: Step, fixtures: [Fixture]) -> Bool {
+  :cue(cue) = step else return true
+  cue_suits(cue, fixtures)
+}
+
+spec fn cue_suits(cue: Cue, fixtures: [Fixture]) -> Bool {
+  every at, fixture in fixtures {
+    cue.fits(at, fixture.hardware.bulbs)
+      and if cue.colors_at(at, fixture.hardware.bulbs) is some(colors) {
+        fixture.hardware.can_show(fixture.mode, colors)
+      }
+  }
+}
+
+spec fn is_wired_as(plan: Plan, fixtures: [Fixture]) -> Bool {
+  fixtures.size == plan.fixtures.size
+    and every at in 0..fixtures.size { fixtures[at].hardware == plan.fixtures[at].hardware }
 }
