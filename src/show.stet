@@ -23,11 +23,24 @@ pub fn encode(rig: Rig, steps: [Step]) -> List<Message> {
   // A sheet is refused just if one of its cues doesn't suit the modes that are in force there.
   claim succeeds == every at in 0..steps.size { suits(steps[at], meant(rig, steps, at)) }
 
+  // A message depends only on its own step, and on the chain that the steps above it leave.
+  claim if succeeds {
+    opening(rig.plan) returns _ and result[0] == opening(rig.plan) and every at in 0..steps.size {
+      message_for(rig.plan, meant(rig, steps, at), steps[at]) returns own and result[at + 1] == own
+    }
+  }
+
   var fixtures = copy rig.fixtures, messages = List<Message>()
   send(edit fixtures, edit messages, opening(rig.plan))
   for done, step in steps {
     invariant fixtures == meant(rig, steps, done)
     invariant messages.size == done + 1
+    invariant opening(rig.plan) returns _ and messages[0] == opening(rig.plan)
+    invariant every at in 0..done {
+      message_for(rig.plan, meant(rig, steps, at), steps[at]) returns own
+        and messages[at + 1] == own
+    }
+
     invariant leads(rig.fixtures, messages[0].bytes, meant(rig, steps, 0))
     invariant every at in 0..done {
       leads(meant(rig, steps, at), messages[at + 1].bytes, meant(rig, steps, at + 1))
@@ -132,6 +145,27 @@ pub fn to_text(messages: [Message]) -> Text {
   }
 
   text
+}
+
+// Two sheets that begin with the same `count` steps get the same messages that far. So adding,
+// removing or editing a mode line changes no frame above it.
+pub proof fn later_steps_change_nothing_earlier(rig: Rig, one: [Step], other: [Step], count: Int) {
+  require 0 <= count <= min(one.size, other.size), one[..count] == other[..count]
+
+  claim if encode(rig, one) returns first and encode(rig, other) returns second {
+    first[..count + 1] == second[..count + 1]
+  }
+
+  same_start_means_the_same(rig, one, other, count)
+}
+
+proof fn same_start_means_the_same(rig: Rig, one: [Step], other: [Step], count: Int) {
+  require 0 <= count <= min(one.size, other.size), one[..count] == other[..count]
+  decreases count
+
+  claim every at in 0..=count { meant(rig, one, at) == meant(rig, other, at) }
+
+  if count > 0 { same_start_means_the_same(rig, one, other, count - 1) }
 }
 
 // The rest of this file says what a cue sheet means, without any bytes.
