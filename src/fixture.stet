@@ -42,6 +42,12 @@ fn Order.bytes(self, color: Color) -> [u8; 3] {
 }
 
 fn Order.color(self, first: u8, second: u8, third: u8) -> Color {
+  // The bytes come in the order that the name spells. Without this, the other claims would hold
+  // even if encoding and decoding both had the same two colors swapped.
+  claim result.channel(@name[0]) == first
+    and result.channel(@name[1]) == second
+    and result.channel(@name[2]) == third
+
   match self {
     :rgb => Color { red: first, green: second, blue: third }
     :rbg => Color { red: first, blue: second, green: third }
@@ -49,6 +55,15 @@ fn Order.color(self, first: u8, second: u8, third: u8) -> Color {
     :gbr => Color { green: first, blue: second, red: third }
     :brg => Color { blue: first, red: second, green: third }
     :bgr => Color { blue: first, green: second, red: third }
+  }
+}
+
+spec fn Color.channel(self, initial: u8) -> u8? {
+  match initial {
+    'r' => @red
+    'g' => @green
+    'b' => @blue
+    else => none
   }
 }
 

@@ -3,7 +3,6 @@ const gold = Color { red: 0xff, green: 0xb3, blue: 0x00 }
 
 fn two_bulbs(order: Order) -> Hardware { Hardware { serial: 1, order, bulbs: 2 } }
 
-// The proofs would still hold if both directions had the same two colors swapped.
 test "the bytes come in the order that the name spells" {
   order = each(Order.all)
   initials = Color { red: 'r', green: 'g', blue: 'b' }
