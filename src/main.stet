@@ -40,6 +40,16 @@ Preview is cli.Cli
 claim before show.encode(_, _) { rig.verify returned _ }
 claim before io.save_or_print(_, _) { show.encode returned _ }
 
+// A file is only ever written by that one call, which saves all of it or none.
+claim never uses files except [io.read_text, io.is_same_file, io.save_or_print]
+
+// Each file that was read has been found not to be the one that's written.
+claim before io.save_or_print(out, _) {
+  if out is some(target) {
+    every io.read_text(input, _) returned _ { io.is_same_file(input, target) returned false }
+  }
+}
+
 // The reason that a run stops.
 data Stop { exit_code: u8, message: Text }
 
