@@ -25,6 +25,12 @@ test "a cue gives colors only to the fixtures that it names" {
     == [[none, [red]], [none, none], [[teal, teal, teal], [teal]]]
 }
 
+test "a color is found whatever its case, and however its accent was typed" {
+  spellings = ["carmín", "CARMÍN", "carmi\u{301}n"]
+  expect wanted_by("color {each(spellings)} #ff0000\ncue a\nset cake {each(spellings)}")
+    == [[none, [red]]]
+}
+
 test "a pattern repeats along the bulbs" {
   expect wanted_by("cue a\nset arch red off") == [[[red, off, red], none]]
 }

@@ -18,6 +18,7 @@ test "a damaged reply is refused" {
   expect complaint("03 0600000100000007 ff") == "position 1 has an unknown color order, 06"
   expect complaint("03 0003000100000007 ff") == "position 1 has an unknown mode, 03"
   expect complaint("03 0000000000000007 ff") == "position 1 has no bulbs"
+  expect complaint("03 ff 00") == "there are bytes after the ff that ends the reply"
   expect complaint("03 ff 03 ff") == "there are bytes after the ff that ends the reply"
 }
 

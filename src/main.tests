@@ -195,6 +195,13 @@ test "a file that's missing or wrong is named" with scenarios {
   })
 }
 
+test "a file that isn't UTF-8 is refused" with scenarios {
+  with_example(() => {
+    write_file("x", concat(["03 ff // Sof", [0xed], "a"]))
+    expect run_command("list x") == stopped(2, "x: it isn't UTF-8 text")
+  })
+}
+
 type Input = plan | reply | cues | show
 
 // Changes one byte of one of the example's files, or cuts the file off there.

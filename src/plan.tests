@@ -33,10 +33,14 @@ test "a name is found whatever its case, and however its accent was typed" {
   expect parse(two_fixtures).positions(any_line, each("SOFÍA", "sofi\u{301}a")) == [0]
 }
 
+test "a mode is read whatever its case" { expect parse_mode(any_line, "Pixels") == :pixels }
+
 test "a wrong line is refused" {
   expect complaint("lamp a") == "expected 'fixture' or 'group', but found 'lamp'"
   expect complaint("fixture a 00000003 rgb 1") == "expected 'fixture NAME SERIAL ORDER BULBS MODE'"
   expect complaint("fixture a 3 rgb 1 solid") == "'3' isn't a serial number: expected 8 hex digits"
+  expect complaint("fixture a 000000003 rgb 1 solid")
+    == "'000000003' isn't a serial number: expected 8 hex digits"
   expect complaint("fixture a 00000003 rrb 1 solid")
     == "'rrb' isn't a color order, such as rgb or grb"
   expect complaint("fixture a 00000003 rgb 1 disco")

@@ -10,6 +10,11 @@ test "a control character is refused, even in a comment" {
   }
 }
 
+test "so is any other character that could hide or move what's printed" {
+  char = each('\u{0}', '\u{8}', '\r', '\u{7f}', '\u{9b}', '\u{202e}')
+  expect lines("a{char}b") fails Mistake { line: 1, .. }
+}
+
 test "hex may be spaced or not, but a byte can't be split" {
   expect lines("01 0aFF")[0].bytes() == [1, 10, 255]
   expect lines("0 1")[0].bytes() fails Mistake { line: 1, message: "'0' isn't bytes in hex" }
