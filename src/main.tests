@@ -152,6 +152,9 @@ test "preview draws the bulbs on a terminal, unless color is turned off" with sc
     piped = run_command(command).stdout
     expect piped.contains("\n  table1  solid   set      #f4a6c0\n")
     expect run_command("NO_COLOR=1 {command}", has_terminal: true).stdout == piped
+
+    redirected = start_command(command, has_piped_output: true, has_terminal: true)
+    expect redirected.wait_for_exit(1m) == 0 and redirected.stdout() == piped
   })
 }
 

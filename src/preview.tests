@@ -58,6 +58,11 @@ test "on a color terminal, each row begins with its bulbs" {
   expect preview(frame, View { palette: :no_color }) == preview(frame)
 }
 
+test "a terminal with fewer colors gets the bulbs too" {
+  palette: ColorSupport = each(:ansi16, :ansi256)
+  expect preview("01 00 ff0000 000000 ff0000", View { palette }).count("●") == 2
+}
+
 test "a terminal draws a fixture's first 24 bulbs, and the text describes them all" {
   (bulbs, drawn) = each((2, 2), (23, 23), (24, 24), (25, 24), (200, 24))
 

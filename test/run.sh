@@ -43,5 +43,13 @@ cmp cues "$example/cues.txt"
 expect_exit 2 "$PROGRAM" list missing
 expect_text err 'no such file or folder'
 
+expect_exit 2 "$PROGRAM" encode "$example/plan.txt"
+
+# Every write to this device fails, on the systems that have it.
+if [ -c /dev/full ]; then
+  expect_exit 3 sh -c '"$PROGRAM" list "$1" > /dev/full' sh "$example/reply.hex"
+  expect_text err 'the output is incomplete'
+fi
+
 expect_exit 0 "$PROGRAM" --help
 expect_text out usage
