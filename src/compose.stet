@@ -22,7 +22,8 @@ pub fn frame(fixtures: [Fixture], wanted: [Lights]) -> List<u8> {
   portions = frame_portions(fixtures, wanted)
   message = [frame_kind] + wire.pack(portions)
   proof wire.packing_delivers(portions, frame_sizes(fixtures))
-  prove message[1..] == wire.packed(portions, 0, 0)
+
+  // These are the portions that `leads` asks for.
   prove leads_by(fixtures, message, portions, with_lights(fixtures, wanted))
   message
 }
@@ -63,12 +64,10 @@ pub fn setup(modes: [Mode?]) -> List<u8> {
 
   portions = setup_portions(modes)
   message = [setup_kind] + wire.pack(portions)
-  prove message[1..] == wire.packed(portions, 0, 0)
   prove every fixtures: [Fixture] {
     if fixtures.size == modes.size { leads(fixtures, message, with_modes(fixtures, modes)) }
   } by {
     wire.packing_delivers(portions, setup_sizes(fixtures))
-    prove leads_by(fixtures, message, portions, with_modes(fixtures, modes))
   }
 
   message
@@ -134,7 +133,6 @@ pub fn setup_arrives(fixtures: [Fixture], modes: [Mode?]) -> Bool {
   claim result
 
   message = setup(modes)
-  proof wire.packing_delivers(setup_portions(modes), setup_sizes(fixtures))
   var after = copy fixtures
   _ = receive(edit after, message) catch _ { return false }
   for i, before in fixtures {

@@ -63,17 +63,8 @@ pub fn Cue.wanted(self, plan: Plan) -> List<Lights> {
 
   var wanted = List<Lights>.filled(plan.fixtures.size, none)
   for index, setting in reverse @settings {
-    invariant wanted.size == plan.fixtures.size
-    invariant every at, planned in plan.fixtures {
-      if wanted[at] is none {
-        every later in index..@settings.size { not @settings[later].names(at) }
-      } else {
-        wanted[at] == @colors_at(at, planned.hardware.bulbs) and @fits(at, planned.hardware.bulbs)
-      }
-    }
-
     for done, position in setting.positions {
-      invariant wanted.size == plan.fixtures.size
+      // Lines are read from the last, so a fixture has its final colors as soon as it has any.
       invariant every at, planned in plan.fixtures {
         if wanted[at] is none {
           (every later in index + 1..@settings.size { not @settings[later].names(at) })
@@ -84,8 +75,6 @@ pub fn Cue.wanted(self, plan: Plan) -> List<Lights> {
       }
 
       if wanted[position] is none {
-        prove setting.names(position)
-        prove @pattern_at(position) == setting.pattern
         wanted[position] = setting.colors_for(plan.fixtures[position])
       }
     }

@@ -35,13 +35,11 @@ pub fn encode(rig: Rig, steps: [Step]) -> List<Message> {
   for done, step in steps {
     invariant fixtures == meant(rig, steps, done)
     invariant messages.size == done + 1
-    invariant opening(rig.plan) returns _ and messages[0] == opening(rig.plan)
     invariant every at in 0..done {
       message_for(rig.plan, meant(rig, steps, at), steps[at]) returns own
         and messages[at + 1] == own
     }
 
-    invariant leads(rig.fixtures, messages[0].bytes, meant(rig, steps, 0))
     invariant every at in 0..done {
       leads(meant(rig, steps, at), messages[at + 1].bytes, meant(rig, steps, at + 1))
     }
@@ -90,12 +88,6 @@ fn opening(plan: Plan) -> Message {
   }
 
   modes = plan.fixtures.map(planned => some(planned.mode))
-  prove every fixtures: [Fixture] {
-    if fixtures.size == plan.fixtures.size {
-      compose.with_modes(fixtures, modes) == opened(plan, fixtures)
-    }
-  }
-
   Message { bytes: compose.setup(modes), label: "opening modes" }
 }
 
@@ -124,7 +116,6 @@ fn frame(plan: Plan, fixtures: [Fixture], cue: Cue) -> Message {
   claim if succeeds { leads(fixtures, result.bytes, after_cue(fixtures, cue)) }
 
   wanted = cue.wanted(plan)
-  prove compose.with_lights(fixtures, wanted) == after_cue(fixtures, cue)
   bytes = compose.frame(fixtures, wanted) catch compose.CannotShow { position } {
     name = plan.fixtures[position].name
     mode = fixtures[position].mode

@@ -131,7 +131,6 @@ pub fn unpack(body: [u8], sizes: [Size]) -> List<Hop> {
   for at, size in sizes {
     invariant hops.size == at
     invariant whole(arriving) == reaching(body, hops, at)
-    invariant every i in 0..at { is_hop(reaching(body, hops, i), sizes[i], hops[i]) }
     invariant every portions: [Portion] {
       if delivers(body, sizes, portions, 0) {
         delivers(whole(arriving), sizes, portions, at)
