@@ -40,6 +40,31 @@ ln -s cues link
 expect_exit 2 "$PROGRAM" encode "$example/plan.txt" "$example/reply.hex" cues -o link
 cmp cues "$example/cues.txt"
 
+# No command prints into one of its inputs, whether the shell appends to it or writes over its start.
+cp "$example/plan.txt" plan
+cp "$example/reply.hex" reply
+for command in 'encode plan reply cues' 'preview plan reply show' 'check plan reply' 'list reply'; do
+  for input in ${command#* }; do
+    cp "$input" before
+    for redirection in '>>' '1<>'; do
+      expect_exit 2 sh -c "\"\$PROGRAM\" $command $redirection $input"
+      expect_text err "$input is both an input and the output"
+      cmp before "$input"
+    done
+  done
+done
+
+# Here the shell empties the sheet before the program starts, which mustn't pass for a success.
+expect_exit 2 sh -c '"$PROGRAM" encode plan reply cues > link'
+expect_text err 'cues is both an input and the output'
+
+# A device, such as a terminal, can be both read and printed to.
+expect_exit 0 sh -c '"$PROGRAM" encode plan reply /dev/null > /dev/null'
+
+# Pipes and other files are still allowed.
+"$PROGRAM" encode plan reply "$example/cues.txt" | "$PROGRAM" preview plan reply /dev/stdin > piped
+expect_text piped 'table3  solid   set      #ffb300'
+
 expect_exit 2 "$PROGRAM" list missing
 expect_text err 'no such file or folder'
 
