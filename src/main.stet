@@ -50,6 +50,12 @@ claim before io.save_or_print(out, _) {
   }
 }
 
+// Nor is it where the shell sends what's printed, unless it's something like a terminal.
+claim before io.read_text(input, _) {
+  io.is_same_file(input, standard_output()) returned false
+    or any io.stat(asked) returned found { asked == input and found?.kind != :file }
+}
+
 // The reason that a run stops.
 data Stop { exit_code: u8, message: Text }
 
@@ -148,6 +154,8 @@ fn load<T: Owned>(file: cli.File, use: fn(Str) -> T fails source.Mistake) -> T {
 fn read_text(file: cli.File) -> Text {
   io.read_text(file.path()) catch e { fail Stop { exit_code: bad_input, message: e.unquoted() } }
 }
+
+fn standard_output() -> Path { "/dev/stdout" }
 
 fn mistake_in(file: cli.File, mistake: source.Mistake) -> Stop {
   place = if mistake.line is some(line) { "{file.text()}:{line}" } else { "{file.text()}" }
