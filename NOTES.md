@@ -16,7 +16,7 @@
 3. A mode change affects only later frames. It changes no light, and no frame before it.
 4. If the chain differs from the plan, the first mismatch is named, and no cue is written.
 5. The preview shows what the fixtures would do with the bytes, and not what the cues meant.
-6. A run that fails leaves no half-written show, and never overwrites one of its own inputs.
+6. A run that fails leaves no half-written show, and no run puts its output in one of its inputs.
 
 ## Other rules
 - Names of fixtures, groups and colors are one word, and ignore case and how an accent was typed. A
@@ -27,6 +27,8 @@
 - A cue that changes nothing still gets a frame, which is just `01`.
 - A damaged reply is a wrong input (exit code 2), and not a mismatch.
 - If `encode` fails, an older show at `-o` is left as it was.
+- An input that the output is redirected to is refused (exit code 2). After `>> cues` the file is
+  unharmed, but `> cues` has the shell empty it before the program starts.
 - `preview` starts from the modes in the reply. It stops at the first message that's cut short or
   runs past the last fixture, after printing those before it.
 - A terminal draws a fixture's first 24 bulbs, and `--hops` prints the first 9 bytes of each part.

@@ -41,7 +41,7 @@ claim before show.encode(_, _) { rig.verify returned _ }
 claim before io.save_or_print(_, _) { show.encode returned _ }
 
 // A file is only ever written by that one call, which saves all of it or none.
-claim never uses files except [io.read_text, io.is_same_file, io.save_or_print]
+claim never uses files except [io.read_text, io.stat, io.is_same_file, io.save_or_print]
 
 // Each file that was read has been found not to be the one that's written.
 claim before io.save_or_print(out, _) {
@@ -151,8 +151,18 @@ fn load<T: Owned>(file: cli.File, use: fn(Str) -> T fails source.Mistake) -> T {
   use(text) catch mistake { fail mistake_in(file, mistake) }
 }
 
+// Refuses a file that the shell has redirected the output to, since printing would damage it.
 fn read_text(file: cli.File) -> Text {
-  io.read_text(file.path()) catch e { fail Stop { exit_code: bad_input, message: e.unquoted() } }
+  path = file.path()
+  {
+    if io.stat(path)?.kind == :file and io.is_same_file(path, standard_output()) {
+      fail Stop { exit_code: bad_input, message: "{file.text()} is both an input and the output" }
+    }
+
+    io.read_text(path)
+  } catch io.Error(e) {
+    fail Stop { exit_code: bad_input, message: e.unquoted() }
+  }
 }
 
 fn standard_output() -> Path { "/dev/stdout" }
