@@ -64,3 +64,8 @@ test "a wrong color is refused" {
   word = each("#", "#f00", "#ff000000", "#gg0000")
   expect complaint("color pink {word}") == "2: '{word}' isn't a color: expected # and 6 hex digits"
 }
+
+test "a sheet that's pasted with no-break spaces means what it looks like" {
+  sheet = "cue a\n \n  set arch red #008081 "
+  expect wanted_by(sheet.replace(" ", "\u{a0}")) == [[[red, teal, red], none]]
+}

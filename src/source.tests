@@ -19,3 +19,9 @@ test "hex may be spaced or not, but a byte can't be split" {
   expect lines("01 0aFF")[0].bytes() == [1, 10, 255]
   expect lines("0 1")[0].bytes() fails Mistake { line: 1, message: "'0' isn't bytes in hex" }
 }
+
+test "every kind of space separates words, and is trimmed from a comment" {
+  gap = each(' ', '\t', '\u{a0}', '\u{2003}', '\u{2009}', '\u{202f}', '\u{3000}')
+  expect lines("{gap}\n{gap}set{gap}arch{gap}#ffb300{gap}//{gap}gold{gap}")
+    == [Line { number: 2, words: ["set", "arch", "#ffb300"], comment: "gold" }]
+}
