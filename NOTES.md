@@ -33,3 +33,4 @@
   runs past the last fixture, after printing those before it.
 - A terminal draws a fixture's first 24 bulbs, and `--hops` prints the first 9 bytes of each part.
 - Files are UTF-8, and one with a control character other than a tab or a line ending is refused.
+- Any kind of space separates words, including a no-break space, so a name can't have one in it.

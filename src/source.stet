@@ -1,6 +1,7 @@
 // What all the input files share: lines of words, `//` comments, and bytes written in hex.
 
 import codec
+import unicode
 
 // Something wrong in a file. Lines count from 1, and there's none if the whole file is at fault.
 pub data Mistake { line: Int?, message: Text }
@@ -12,7 +13,11 @@ pub fn lines(text: Str) -> List<Line> {
   var found = List<Line>()
   for index, whole in text.trim_prefix("\u{feff}").lines() {
     (code, comment) = whole.cut_text("//")
-    line = Line { number: index + 1, words: code.words().list(), comment: (comment else "").trim() }
+    line = Line {
+      number: index + 1,
+      words: unicode.words(code),
+      comment: unicode.trim(comment else ""),
+    }
 
     // Names and comments are printed later, and mustn't be able to control the terminal.
     for char in whole.chars {
