@@ -42,8 +42,7 @@ fn Order.bytes(self, color: Color) -> [u8; 3] {
 }
 
 fn Order.color(self, first: u8, second: u8, third: u8) -> Color {
-  // The bytes come in the order that the name spells. Without this, the other claims would hold
-  // even if encoding and decoding both had the same two colors swapped.
+  // The bytes come in the order that the name spells.
   claim result.channel(@name[0]) == first
     and result.channel(@name[1]) == second
     and result.channel(@name[2]) == third
@@ -125,9 +124,22 @@ fn Hardware.bulb_color(self, mode: Mode, bytes: [u8], bulb: Int) -> Color {
   }
 }
 
-// Whether these bytes stand for exactly these colors.
+// Whether these bytes stand for exactly these colors, by README.md's table of modes. This calls
+// none of the code above, so a slip that encoding and decoding share can't satisfy it.
 pub spec fn means(hardware: Hardware, mode: Mode, bytes: [u8], colors: [Color]) -> Bool {
-  bytes.size == hardware.portion_size(mode)
-    and colors.size == hardware.bulbs
-    and every bulb in 0..colors.size { colors[bulb] == hardware.bulb_color(mode, bytes, bulb) }
+  colors.size == hardware.bulbs and match mode {
+    :white => bytes.size == 1 and every color in colors {
+      color.red == bytes[0] and color.green == bytes[0] and color.blue == bytes[0]
+    }
+    :solid => bytes.size == 3 and every color in colors { hardware.order.spells(color, bytes, 0) }
+    :pixels => bytes.size == 3 * colors.size
+      and every bulb, color in colors { hardware.order.spells(color, bytes, 3 * bulb) }
+  }
+}
+
+// Whether the three bytes from `start` are this color's, in the order of the name's letters.
+spec fn Order.spells(self, color: Color, bytes: [u8], start: Int) -> Bool {
+  color.channel(@name[0]) == bytes[start]
+    and color.channel(@name[1]) == bytes[start + 1]
+    and color.channel(@name[2]) == bytes[start + 2]
 }
