@@ -40,6 +40,16 @@ Preview is cli.Cli
 claim before show.encode(_, _) { rig.verify returned _ }
 claim before io.save_or_print(_, _) { show.encode returned _ }
 
+// It's the whole plan and the whole reply that are compared, and the whole sheet that's encoded.
+claim before rig.verify(planned, found) {
+  any plan.parse returned parsed { parsed.fixtures == planned.fixtures }
+    and any discovery.parse returned parsed { parsed == found }
+}
+
+claim before show.encode(_, steps) {
+  any cues.parse returned parsed { parsed == steps }
+}
+
 // A file is only ever written by that one call, which saves all of it or none.
 claim never uses files except [io.read_text, io.stat, io.is_same_file, io.save_or_print]
 

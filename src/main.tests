@@ -84,6 +84,25 @@ test "a mismatch is named before the cues are read, and nothing is written" with
   })
 }
 
+test "every command notices a fixture that's added or missing at the far end" with scenarios {
+  cake = "00 00 00 01 00 0b 00 07\n"
+  (ending, mismatch) = each(
+    ("", "7, after table4: the plan has cake (000b0007), but the chain ends"),
+    (
+      cake + "00 00 00 01 00 0b 00 08\n",
+      "8, after cake: the plan ends, but the chain has an unknown fixture (000b0008)",
+    ),
+  )
+
+  command = each("check plan reply", "encode plan reply cues -o new", "preview plan reply show")
+  with_example(() => {
+    write_file("show", example_show)
+    write_file("reply", example_reply.replace(cake, ending))
+    expect run_command(command) == stopped(1, "mismatch at position {mismatch}")
+    expect read_file("new") is none
+  })
+}
+
 test "a mistake in the last cue writes none of them" with scenarios {
   with_example(() => {
     write_file("show", "the old show")

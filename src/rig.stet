@@ -19,6 +19,12 @@ pub fn verify(take plan: Plan, take found: List<Fixture>) -> Rig {
   // A chain that's wired as planned is never refused.
   claim succeeds == (first_mismatch((old plan).fixtures, old found) is none)
 
+  // The mismatch that's named is the first.
+  claim if fails Mismatch { message } {
+    first_mismatch((old plan).fixtures, old found) is some(at)
+      and message == describe((old plan).fixtures, old found, at)
+  }
+
   if first_mismatch(plan.fixtures, found) is some(at) {
     fail Mismatch { message: describe(plan.fixtures, found, at) }
   }
