@@ -1,6 +1,6 @@
 #!/bin/sh
-# Runs a show that's far larger than any party's: an arch with the most bulbs that a reply can
-# report, then 20,000 tables, and 100 cues that each change only the two ends of the chain.
+# Runs shows that are far larger than any party's. The first has an arch with the most bulbs that a
+# reply can report, then 20,000 tables, and 100 cues that each change only the two ends of the chain.
 set -eu
 
 awk 'BEGIN {
@@ -27,3 +27,18 @@ tail -n 1 show | grep -q ' 00 00 64\( ff\)\{78\} 6d 00 64 00 00  // cue 100$'
 grep -q 'arch  *pixels  set  *#000064 off, repeating$' last
 grep -q 'table20000  solid   set  *#000064$' last
 test "$(grep -c 'skipped  #f4a6c0$' last)" = 19999
+
+# A long show: each of 70,000 cues is saved and previewed, in order.
+echo 'fixture cake 00000001 rgb 1 solid' > plan
+echo '03 00 01 0001 00000001 ff' > reply
+awk 'BEGIN {
+  print "Setup on line 1: opening modes\n  cake  solid  now takes 3 bytes" > "expected"
+  for (i = 1; i <= 70000; i++) {
+    printf "cue %d\nset cake #%06x\n", i, i > "cues"
+    printf "\nFrame on line %d: cue %d\n  cake  solid  set  #%06x\n", i + 1, i, i > "expected"
+  }
+}'
+
+"$PROGRAM" encode plan reply cues -o show
+"$PROGRAM" preview plan reply show > previewed
+cmp expected previewed
