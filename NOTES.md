@@ -1,23 +1,7 @@
 # Notes
 
 ## Open questions
-- **Which fixtures are these?** SPEC.md names no product and gives no bytes, so the protocol is this
-  project's own. Fixtures that speak another one would need the byte layouts changed.
-- **How do the bytes travel?** SPEC.md names no port or device, so the reply is read from a file and
-  the messages are written to one, in hex. Sending them is another program's job.
-- **Is a fixture in an unplanned mode a mismatch?** Taken as no: a mode is a setting and not wiring,
-  and an earlier run of the show leaves modes changed. Every show opens by setting every mode.
-- **Does a fixture keep its colors when its mode changes?** Taken as yes, so a later cue that gives
-  it the same colors skips it. If real ones go dark, the next cue would have to send them again.
-- **Should a show record its chain and its length?** It's only the messages. So a show that was made
-  before the chain and the plan were both rearranged, or whose end was lost in copying, previews
-  without complaint if its bytes fit. A first and a last line could let `preview` refuse those.
-- **Is a sheet with no cues a mistake?** Taken as no: it gives a show that only sets the modes, and
-  that replaces an older one at `-o`. An empty show previews as nothing. Both could be refused.
-- **Can two fixtures have one serial number?** Taken as no, since swapping them would go unnoticed.
-  `list` prints such a chain, but no plan can match it. They could be told apart by position alone.
-- **May a group hold `all`?** Today only a cue sheet knows that name, so `group todos all` is
-  refused. It could mean every fixture in the plan, or just those above that line.
+None.
 
 ## Rules that must always hold
 1. Every fixture shows exactly the colors that the cue gave it, whatever its color order and mode. A
@@ -28,8 +12,29 @@
 4. If the chain differs from the plan, the first mismatch is named, and no cue is written.
 5. The preview shows what the fixtures would do with the bytes, and not what the cues meant.
 6. A run that fails leaves no half-written show, and no run puts its output in one of its inputs.
+7. A show that `encode` wrote passes the preview's checks on just the chains that are wired as the one
+   it was made for. On any other, the first difference is named.
+8. A show that `encode` wrote is refused if any message line is lost, or if it's cut off anywhere
+   before the end of its last line's text.
+9. A show's records are only comments. The messages for a sheet with a cue are byte for byte what
+   they were before shows had records.
 
 ## Other rules
+The owner has decided these five:
+- The protocol is this project's own, and the bytes travel as hex files.
+- A fixture in an unplanned mode isn't a mismatch.
+- A fixture keeps its colors through a mode change.
+- Two fixtures can't share a serial number.
+- A group can't hold `all`.
+
+The rest:
+- A sheet with no `cue` line is refused, after any mismatch or mistake on a line. A cue with no `set`
+  lines counts as a cue.
+- A record is well formed if it's spelled as `encode` would write it, so not with capitals or extra
+  zeros. Only its spaces may differ, and a count of one may read `1 message` or `1 messages`.
+- A `made for:` record below the `end of show:` one is damage, even with no messages between them.
+- A show that's cut off before the colon of `made for:`, or inside a character, is refused (exit code
+  2) for what's left of it, such as having no messages or not being UTF-8.
 - Names of fixtures, groups and colors are one word, and ignore case and how an accent was typed. A
   name is defined once, above its first use. A group may hold groups. Two cues may share a name.
 - Where several lines of a cue name a fixture, the last wins, and only it has to suit the fixture.
