@@ -48,6 +48,10 @@ pub fn parse(text: Str, plan: Plan) -> List<Step> {
     }
   }
 
+  if not steps.any(step => step is :cue(_)) {
+    fail source.Mistake { line: none, message: "the sheet has no cues" }
+  }
+
   steps
 }
 

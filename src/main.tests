@@ -115,6 +115,29 @@ test "a mistake in the last cue writes none of them" with scenarios {
   })
 }
 
+test "a sheet with no cues is refused, and the older show stays" with scenarios {
+  sheet = each("", "// cue toast\n", "color gold #ffb300\nmode arch pixels\n")
+  with_example(() => {
+    write_file("show", "the old show")
+    write_file("cues", sheet)
+    refusal = stopped(2, "cues: the sheet has no cues")
+    expect run_command("encode plan reply cues") == refusal
+    expect run_command("encode plan reply cues -o show") == refusal
+    expect read_file("show") == "the old show"
+  })
+}
+
+test "a mismatch or a wrong line is reported before a lack of cues" with scenarios {
+  with_example(() => {
+    write_file("cues", "color gold #ffb300\nmode arch")
+    expect run_command("encode plan reply cues")
+      == stopped(2, "cues:2: expected 'mode TARGET MODE'")
+    write_file("cues", "")
+    unplug_table2()
+    expect run_command("encode plan reply cues") == stopped(1, table2_is_missing)
+  })
+}
+
 test "an input is never overwritten" with scenarios {
   input = each("plan", "reply", "cues")
   with_example(() => {

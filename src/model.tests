@@ -299,7 +299,16 @@ test "the fixtures and the preview both show what the cue sheet means" (
   party: Party,
   steps: List<Step>,
 ) with scenarios {
-  check_show(party, steps)
+  if steps.any(step => step is :cue(_)) {
+    check_show(party, steps)
+  } else {
+    with_files(party, write_sheet(party, steps), () => {
+      expect run_command("encode plan reply cues")
+        == CommandResult { exit_code: 2, stderr: "partylights: cues: the sheet has no cues\n" }
+    })
+
+    check_show(party, steps + [:cue([])])
+  }
 }
 
 // Drawn chains are seldom long enough for a skip to need a second count.

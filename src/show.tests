@@ -11,7 +11,9 @@ fn show_for(sheet: Str) -> Text {
 
 const opening_line = "02 00 01 00 00  // opening modes\n"
 
-test "a show opens by setting every mode" { expect show_for("") == opening_line }
+test "a show opens by setting every mode" {
+  expect show_for("cue a") == opening_line + "01  // cue a\n"
+}
 
 test "a fixture's first color is sent even if it's off, and isn't sent twice" {
   expect show_for("cue a\nset cake off\ncue b\nset all off\ncue c\nset all off")

@@ -58,8 +58,9 @@ done
 expect_exit 2 sh -c '"$PROGRAM" encode plan reply cues > link'
 expect_text err 'cues is both an input and the output'
 
-# A device, such as a terminal, can be both read and printed to.
-expect_exit 0 sh -c '"$PROGRAM" encode plan reply /dev/null > /dev/null'
+# A device, such as a terminal, can be both read and printed to. This one reads as an empty sheet.
+expect_exit 2 sh -c '"$PROGRAM" encode plan reply /dev/null > /dev/null'
+expect_text err '/dev/null: the sheet has no cues'
 
 # Pipes and other files are still allowed.
 "$PROGRAM" encode plan reply "$example/cues.txt" | "$PROGRAM" preview plan reply /dev/stdin > piped
