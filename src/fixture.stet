@@ -66,6 +66,9 @@ spec fn Color.channel(self, initial: u8) -> u8? {
   }
 }
 
+// As in `00a15c01 grb 12`.
+pub fn Hardware.summary(self) -> Text { "{@serial.hex(8)} {@order.name} {@bulbs}" }
+
 // How many bytes the fixture takes from a frame.
 pub fn Hardware.portion_size(self, mode: Mode) -> Size {
   match mode {

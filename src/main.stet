@@ -110,7 +110,7 @@ fn encode(plan_file: cli.File, reply: cli.File, sheet: cli.File, out: cli.File?)
       }
     }
 
-    io.save_or_print(out?.path(), add => add(show.to_text(messages)))
+    io.save_or_print(out?.path(), add => add(show.to_text(matched, messages)))
   } catch io.Error(e) {
     fail Stop { exit_code: output_lost, message: "couldn't write the messages: {e.unquoted()}" }
   }

@@ -52,8 +52,11 @@ test "check says whether the chain matches the plan" with scenarios {
   })
 }
 
+const example_made_for = "// made for: 00a15c01 grb 12, 00c30010 rgb 6, 00c30021 grb 4, 00c30022 grb 4, 00c30023 brg 4, 00c30024 grb 4, 000b0007 rgb 1"
+
 // Worked by hand from the protocol in README.md.
 const example_show = """
+  {example_made_for}
   02 00 01 00 01 00 01 00 01 00 01 00 01 00 00  // opening modes
   01 00 a6 f4 c0 00 f4 a6 c0 00 a6 f4 c0 00 a6 f4 c0 00 c0 f4 a6 00 a6 f4 c0 00 40  // cue guests arrive
   01 00 b3 ff 00 00 ff b3 00  // cue entrance
@@ -63,6 +66,7 @@ const example_show = """
   01 04 00 00 ff b3  // cue toast
   02 06 00 01  // mode cake solid
   01 00{" 00".repeat(36)} 00{" 00".repeat(18)}{" 00 00 00 00".repeat(4)} 00 e0 45 7b  // cue cake
+  // end of show: 9 messages
 
   """
 
@@ -167,7 +171,7 @@ test "preview shows every table after each frame" with scenarios {
     write_file("show", example_show)
     expect run_command("preview plan reply show").stdout.contains("""
 
-      Frame on line 7: cue toast
+      Frame on line 8: cue toast
         arch    pixels  skipped  #e0457b #f4a6c0 #ffb300, repeating
         honor   pixels  skipped  #ffb300 #e0457b, repeating
         table1  solid   skipped  #f4a6c0
@@ -208,7 +212,7 @@ test "--hops follows a message down the chain" with scenarios {
       "arch    takes a6 f4 c0  forwards 01 00 f4 a6 c0 00 a6 f4 c0 +14 more\n"
     )
     expect printed.contains("""
-      Frame on line 7: cue toast
+      Frame on line 8: cue toast
         arch    skips           forwards 01 03 00 00 ff b3
         honor   skips           forwards 01 02 00 00 ff b3
         table1  skips           forwards 01 01 00 00 ff b3
@@ -284,11 +288,13 @@ test "a mode line reaches every fixture of a group, or of the whole chain" with 
     )
     expect run_command("encode plan reply modes") == CommandResult {
       stdout: """
+        {example_made_for}
         02 00 01 00 01 00 01 00 01 00 01 00 01 00 00  // opening modes
         02 02 00 02 00 02 00 02 00 02  // mode guests pixels
         02 01 00 01 00 01 00 01 00 01 00 01  // mode tables solid
         02 00 00 00 00 00 00 00 00 00 00 00 00 00 00  // mode all white
         01 00 10 00 10 00 10 00 10 00 10 00 10 00 10  // cue dim
+        // end of show: 5 messages
 
         """,
     }

@@ -128,6 +128,15 @@ fn Party.reply(self) -> Text {
   reply + "ff"
 }
 
+fn Party.made_for(self) -> Text {
+  var line = "// made for:"
+  for at, lamp in @lamps {
+    line.add("{if at > 0 { "," } else { "" }} {at.hex(8)} {lamp.order.name} {lamp.bulbs}")
+  }
+
+  line
+}
+
 // The nearest pattern to this one that the lamp can show. It's the same one if that suits it.
 fn showable(pattern: [Ink], mode: Mode, bulbs: Int) -> List<Ink> {
   first = pattern[0].shade
@@ -261,10 +270,12 @@ fn check_show(party: Party, steps: [Step]) {
     plain = tables(run_command("preview plan reply show").stdout)
     with_hops = tables(run_command("preview plan reply show --hops").stdout)
     count = sheet.history.size
-    expect show.lines().size == count and plain.size == count and with_hops.size == 2 * count
+    lines = show.lines()
+    expect lines.size == count + 2 and plain.size == count and with_hops.size == 2 * count
+    expect lines[0] == party.made_for() and lines[count + 1] == "// end of show: {count} messages"
 
     var states = party.lamps.map(lamp => State { mode: lamp.actual })
-    for index, line in show.lines() {
+    for index, line in lines[1..count + 1] {
       var message = codec.from_hex(line.cut('/').0.replace(" ", "")) else panic("a message is hex")
       var hop_rows = List<Text>(), mode_rows = List<Text>()
       for at, lamp in party.lamps {

@@ -5,6 +5,7 @@ import ./compose
 import ./cues { Cue, Setup, Step }
 import ./fixture { Mode }
 import ./plan { Plan }
+import ./records
 import ./rig { Rig }
 import ./source
 
@@ -128,13 +129,14 @@ fn frame(plan: Plan, fixtures: [Fixture], cue: Cue) -> Message {
   Message { bytes, label: "cue {cue.name}" }
 }
 
-// One line for each message.
-pub fn to_text(messages: [Message]) -> Text {
-  var text = ""
+// One line for each message, between the two records.
+pub fn to_text(rig: Rig, messages: [Message]) -> Text {
+  var text = "// {records.made_for(rig.fixtures.map(fixture => fixture.hardware))}\n"
   for message in messages {
     text.add("{source.spaced_hex(message.bytes)}  // {message.label}\n")
   }
 
+  text.add("// {records.end_of_show(messages.size)}\n")
   text
 }
 

@@ -6,31 +6,34 @@ fn show_for(sheet: Str) -> Text {
   planned = plans.parse("fixture arch 00000001 grb 2 solid\nfixture cake 00000002 rgb 1 white")
   found = planned.fixtures.map(each_one => Fixture { hardware: each_one.hardware, mode: :white })
   rig = rigs.verify(planned, found)
-  to_text(encode(rig, cues.parse(sheet, rig.plan)))
+  to_text(rig, encode(rig, cues.parse(sheet, rig.plan)))
 }
 
-const opening_line = "02 00 01 00 00  // opening modes\n"
+const first_lines =
+  "// made for: 00000001 grb 2, 00000002 rgb 1\n02 00 01 00 00  // opening modes\n"
 
 test "a show opens by setting every mode" {
-  expect show_for("cue a") == opening_line + "01  // cue a\n"
+  expect show_for("cue a") == first_lines + "01  // cue a\n// end of show: 2 messages\n"
 }
 
 test "a fixture's first color is sent even if it's off, and isn't sent twice" {
   expect show_for("cue a\nset cake off\ncue b\nset all off\ncue c\nset all off")
-    == opening_line + """
+    == first_lines + """
       01 01 00 00  // cue a
       01 00 00 00 00  // cue b
       01  // cue c
+      // end of show: 4 messages
 
       """
 }
 
 test "a mode change affects only the frames after it" {
   expect show_for("cue a\nset arch #010203\nmode arch pixels\ncue b\nset arch #040506")
-    == opening_line + """
+    == first_lines + """
       01 00 02 01 03  // cue a
       02 00 02  // mode arch pixels
       01 00 05 04 06 05 04 06  // cue b
+      // end of show: 4 messages
 
       """
 }

@@ -19,9 +19,10 @@ awk 'BEGIN {
 "$PROGRAM" list reply | tail -n 1 | grep -q 'light20001  00004e20'
 "$PROGRAM" check plan reply | grep -q '20,\?001 fixtures'
 "$PROGRAM" encode plan reply cues -o show
+head -n 1 show | grep -q '^// made for: 00000000 grb 65535, 00000001 bgr 4, .*, 00004e20 bgr 4$'
 
 # The 19,999 tables between the ends take 78 counts of 255, and one of 109.
-tail -n 1 show | grep -q ' 00 00 64\( ff\)\{78\} 6d 00 64 00 00  // cue 100$'
+tail -n 2 show | grep -q ' 00 00 64\( ff\)\{78\} 6d 00 64 00 00  // cue 100$'
 
 "$PROGRAM" preview plan reply show --hops | tail -n 20001 > last
 grep -q 'arch  *pixels  set  *#000064 off, repeating$' last
@@ -32,13 +33,14 @@ test "$(grep -c 'skipped  #f4a6c0$' last)" = 19999
 echo 'fixture cake 00000001 rgb 1 solid' > plan
 echo '03 00 01 0001 00000001 ff' > reply
 awk 'BEGIN {
-  print "Setup on line 1: opening modes\n  cake  solid  now takes 3 bytes" > "expected"
+  print "Setup on line 2: opening modes\n  cake  solid  now takes 3 bytes" > "expected"
   for (i = 1; i <= 70000; i++) {
     printf "cue %d\nset cake #%06x\n", i, i > "cues"
-    printf "\nFrame on line %d: cue %d\n  cake  solid  set  #%06x\n", i + 1, i, i > "expected"
+    printf "\nFrame on line %d: cue %d\n  cake  solid  set  #%06x\n", i + 2, i, i > "expected"
   }
 }'
 
 "$PROGRAM" encode plan reply cues -o show
+test "$(tail -n 1 show)" = '// end of show: 70001 messages'
 "$PROGRAM" preview plan reply show > previewed
 cmp expected previewed
