@@ -10,6 +10,7 @@ import ./discovery
 import ./fixture { Hardware }
 import ./plan
 import ./preview { Player }
+import ./records
 import ./rig { Rig }
 import ./show
 import ./source
@@ -146,7 +147,7 @@ fn list(fixtures: [Fixture]) -> Text {
 fn play(take player: Player, messages: cli.File) {
   text = read_text(messages)
   {
-    for index, line in source.lines(text) {
+    for index, line in records.parse(text).messages {
       description = player.play(line)
       print(if index == 0 { description } else { "\n{description}" })
     }

@@ -234,6 +234,32 @@ test "preview stops at the first wrong message" with scenarios {
   })
 }
 
+fn damaged(reason: Str) -> CommandResult {
+  stopped(2, "show: the show is incomplete or damaged: {reason}")
+}
+
+test "a show that has lost any one line is refused, and nothing is printed" with scenarios {
+  var lines = example_show.lines()
+  lost = each(0..lines.size)
+  lines.remove_range(lost, lost + 1)
+  with_example(() => {
+    write_file("show", lines.join("\n"))
+    expect run_command("preview plan reply show") == damaged(match lost {
+      0 => "it doesn't begin with 'made for:'"
+      10 => "it doesn't end with 'end of show:'"
+      else => "it should have 9 messages, but has 8"
+    })
+  })
+}
+
+test "the plan is checked before the show's records" with scenarios {
+  with_example(() => {
+    write_file("show", example_made_for)
+    unplug_table2()
+    expect run_command("preview plan reply show") == stopped(1, table2_is_missing)
+  })
+}
+
 test "a file that's missing or wrong is named" with scenarios {
   with_example(() => {
     expect run_command("list x") == stopped(2, "x: no such file or folder")

@@ -67,12 +67,12 @@ fn parse_fixture(line: Line) -> Planned {
   Planned { name, hardware: Hardware { serial, order, bulbs }, mode: parse_mode(line, mode_word) }
 }
 
-fn parse_serial(word: Str) -> u32? {
+pub fn parse_serial(word: Str) -> u32? {
   if word.size != 8 { return none }
   u32.of(try word.parse_digits(16))
 }
 
-fn parse_bulbs(word: Str) -> Bulbs? { Bulbs.of(try word.parse_digits(10)) }
+pub fn parse_bulbs(word: Str) -> Bulbs? { Bulbs.of(try word.parse_digits(10)) }
 
 fn Plan.add_group(edit self, line: Line) {
   if line.words.size < 3 { fail line.mistake("expected 'group NAME MEMBER...'") }

@@ -1,10 +1,19 @@
 // A show's first and last lines, which record the chain that it was made for and its length.
 // They're comments, so a sender ignores them.
 
-import ./fixture { Hardware }
+import unicode
+import ./fixture { Hardware, Order }
+import ./plan
+import ./source { Line }
 
 const made_for_label = "made for:"
 const end_label = "end of show:"
+
+// An older or handwritten show has no records, and so no `made_for`.
+pub data Show { made_for: List<Hardware>?, messages: List<Line> }
+
+// A line of a show that's a message or a record.
+type Entry = message | made_for(List<Hardware>) | end_of_show(count: Int) | malformed(line: Int)
 
 pub fn made_for(wiring: [Hardware]) -> Text {
   "{made_for_label} {wiring.map(hardware => hardware.summary()).join(", ")}"
@@ -12,3 +21,73 @@ pub fn made_for(wiring: [Hardware]) -> Text {
 
 // This doesn't use `with_noun`, which would put commas in the count.
 pub fn end_of_show(count: Int) -> Text { "{end_label} {count} messages" }
+
+// Refuses a show that isn't as its records say. The messages' bytes aren't looked at.
+pub fn parse(text: Str) -> Show {
+  var lines = source.lines_and_comments(text)
+  wiring = check(lines.filter_map(line => entry(line)))
+  lines.retain(line => not line.words.is_empty())
+  Show { made_for: wiring, messages: lines }
+}
+
+// Returns the chain that the show was made for, or none if it has no records.
+fn check(entries: [Entry]) -> List<Hardware>? {
+  messages = entries.count(entry => entry is :message)
+  if messages == entries.size { return none }
+  if entries.first_where(entry => entry is :malformed(_)) is some(:malformed(line)) {
+    fail damaged("the record on line {line} can't be read")
+  }
+
+  some(:made_for(wiring)) =
+    entries.first() else fail damaged("it doesn't begin with '{made_for_label}'")
+  some(:end_of_show(count)) = entries.last() else fail damaged("it doesn't end with '{end_label}'")
+  if messages != entries.size - 2 { fail damaged("it has more than two records") }
+  if messages != count {
+    fail damaged(
+      "it should have {count.with_noun("message", "messages")}, but has {messages.with_commas()}"
+    )
+  }
+
+  copy wiring
+}
+
+fn damaged(reason: Str) -> source.Mistake {
+  source.Mistake { line: none, message: "the show is incomplete or damaged: {reason}" }
+}
+
+// Returns none for any other comment.
+fn entry(line: Line) -> Entry? {
+  if not line.words.is_empty() { return :message }
+
+  // A record mustn't pass for a plain comment because it was pasted with no-break spaces.
+  comment = unicode.words(line.comment).join(" ")
+  if comment.starts_with(made_for_label) {
+    :made_for(parse_made_for(comment) else return :malformed(line.number))
+  } else if comment.starts_with(end_label) {
+    :end_of_show(parse_end_of_show(comment) else return :malformed(line.number))
+  } else {
+    none
+  }
+}
+
+fn parse_made_for(comment: Str) -> List<Hardware>? {
+  var wiring = List<Hardware>()
+  for summary in comment.trim_prefix(made_for_label).split(',') {
+    [serial, order, bulbs] = summary.words().list() else return none
+    wiring.push(Hardware {
+      serial: try plan.parse_serial(serial),
+      order: try Order.from_name(order),
+      bulbs: try plan.parse_bulbs(bulbs),
+    })
+  }
+
+  if comment == made_for(wiring) { wiring } else { none }
+}
+
+// The whole text has to be there, or a show that's cut off in its last word would pass.
+fn parse_end_of_show(comment: Str) -> Int? {
+  if comment == "{end_label} 1 message" { return 1 }
+  digits = try comment.trim_prefix(end_label).words().first()
+  count = try digits.parse_digits(10)
+  if comment == end_of_show(count) { count } else { none }
+}

@@ -10,6 +10,13 @@ pub data Line { number: Int, words: List<Str>, comment: Str }
 
 // Returns the lines that have any words.
 pub fn lines(text: Str) -> List<Line> {
+  var found = lines_and_comments(text)
+  found.retain(line => not line.words.is_empty())
+  found
+}
+
+// Also returns those that have only a comment.
+pub fn lines_and_comments(text: Str) -> List<Line> {
   var found = List<Line>()
   for index, whole in text.trim_prefix("\u{feff}").lines() {
     (code, comment) = whole.cut_text("//")
@@ -26,7 +33,7 @@ pub fn lines(text: Str) -> List<Line> {
       }
     }
 
-    if not line.words.is_empty() { found.push(line) }
+    if not line.words.is_empty() or not line.comment.is_empty() { found.push(line) }
   }
 
   found
