@@ -252,6 +252,40 @@ test "a show that has lost any one line is refused, and nothing is printed" with
   })
 }
 
+test "a show with no messages is refused, whatever chain it was made for" with scenarios {
+  empty = each("", "// Nothing yet.\n", "// made for: 00000001 rgb 1\n// end of show: 0 messages\n")
+  with_example(() => {
+    write_file("show", empty)
+    expect run_command("preview plan reply show") == stopped(2, "show: the show has no messages")
+  })
+}
+
+test "a show that has lost all its messages is damaged, and not empty" with scenarios {
+  with_example(() => {
+    write_file("show", "{example_made_for}\n// end of show: 9 messages\n")
+    expect run_command("preview plan reply show") == damaged("it should have 9 messages, but has 0")
+  })
+}
+
+// The count has two digits, a cue's name has a letter of two bytes, and two names look like
+// records.
+test "a show that's cut off at any byte is refused, and nothing is printed" with scenarios {
+  with_example(() => {
+    write_file("cues", "cue made for: Sofía\ncue end of show: 3 messages\n" + "cue a\n".repeat(8))
+    whole = run_command("encode plan reply cues").stdout
+    for size in 0..whole.size - 1 {
+      write_file("show", whole.bytes[..size])
+      outcome = run_command("preview plan reply show")
+      expect outcome.exit_code == 2 and outcome.stdout.is_empty()
+      has_record = size >= "// made for:".size and whole.bytes[..size].utf8() is not none
+      expect outcome.stderr.contains("show: the show is incomplete or damaged") == has_record
+    }
+
+    write_file("show", whole.trim_suffix("\n"))
+    expect run_command("preview plan reply show").exit_code == 0
+  })
+}
+
 test "the plan is checked before the show's records" with scenarios {
   with_example(() => {
     write_file("show", example_made_for)

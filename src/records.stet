@@ -22,11 +22,15 @@ pub fn made_for(wiring: [Hardware]) -> Text {
 // This doesn't use `with_noun`, which would put commas in the count.
 pub fn end_of_show(count: Int) -> Text { "{end_label} {count} messages" }
 
-// Refuses a show that isn't as its records say. The messages' bytes aren't looked at.
+// Refuses a show that is empty, or isn't as its records say. The messages' bytes aren't looked at.
 pub fn parse(text: Str) -> Show {
   var lines = source.lines_and_comments(text)
   wiring = check(lines.filter_map(line => entry(line)))
   lines.retain(line => not line.words.is_empty())
+  if lines.is_empty() {
+    fail source.Mistake { line: none, message: "the show has no messages" }
+  }
+
   Show { made_for: wiring, messages: lines }
 }
 
