@@ -94,7 +94,7 @@ fn run(command: Command) {
     :encode(plan_file, reply, sheet, options) => encode(plan_file, reply, sheet, options.out)
     :preview(plan_file, reply, messages, options) => {
       view = preview.View { shows_hops: options.hops, palette: terminal.palette(:output) }
-      play(Player(load_rig(plan_file, reply), view), messages)
+      play(load_rig(plan_file, reply), view, messages)
     }
   }
 }
@@ -143,16 +143,24 @@ fn list(fixtures: [Fixture]) -> Text {
   unicode.format_table(rows, [:left, :left, :left, :left, :right, :left])
 }
 
-// Prints as it goes, so the messages before a wrong one are still shown.
-fn play(take player: Player, messages: cli.File) {
-  text = read_text(messages)
+// After checking the records, this prints as it goes, so the messages before a wrong one are shown.
+fn play(matched: Rig, view: preview.View, file: cli.File) {
+  text = read_text(file)
   {
-    for index, line in records.parse(text).messages {
+    saved = records.parse(text)
+    if saved.made_for is some(wiring) {
+      matched.verify_show(wiring) catch mismatch {
+        fail Stop { exit_code: wrong_chain, message: mismatch.message }
+      }
+    }
+
+    var player = Player(matched, view)
+    for index, line in saved.messages {
       description = player.play(line)
       print(if index == 0 { description } else { "\n{description}" })
     }
   } catch source.Mistake(mistake) {
-    fail mistake_in(messages, mistake)
+    fail mistake_in(file, mistake)
   }
 }
 

@@ -360,3 +360,112 @@ test "a mode line reaches every fixture of a group, or of the whole chain" with 
     }
   })
 }
+
+// The tests from here on have an arch and two tables, which are sometimes swapped.
+const small_plan = "fixture arch 00a15c01 grb 2 solid\nfixture table2 00c30022 grb 4 solid\nfixture table3 00c30023 brg 4 solid\n"
+const small_reply = "03\n02 01 0002 00a15c01\n02 01 0004 00c30022\n04 01 0004 00c30023\nff\n"
+
+const small_show = """
+  // made for: 00a15c01 grb 2, 00c30022 grb 4, 00c30023 brg 4
+  02 00 01 00 01 00 01  // opening modes
+  01 00 a6 f4 c0 00 a6 f4 c0 00 c0 f4 a6  // cue guests arrive
+  01 02 00 00 ff b3  // cue toast
+  // end of show: 3 messages
+
+  """
+
+fn with_small_show(scene: fn()) {
+  with_example(() => {
+    write_file("plan", small_plan)
+    write_file("reply", small_reply)
+    write_file("cues", "cue guests arrive\nset all #f4a6c0\ncue toast\nset table3 #ffb300\n")
+    write_file("show", small_show)
+    scene()
+  })
+}
+
+fn swap_tables() {
+  var planned = small_plan.lines(), found = small_reply.lines()
+  planned.swap(1, 2)
+  found.swap(2, 3)
+  write_file("plan", planned.join("\n"))
+  write_file("reply", found.join("\n"))
+}
+
+test "after two tables are swapped, a show is refused until it's encoded again" with scenarios {
+  with_small_show(() => {
+    expect run_command("encode plan reply cues") == CommandResult { stdout: small_show }
+    swap_tables()
+    expect run_command("preview plan reply show") == stopped(
+      1,
+      "mismatch at position 2, after arch: the show was made for 00c30022 grb 4, but the chain has table3 (00c30023 brg 4), so encode it again",
+    )
+
+    expect run_command("encode plan reply cues -o show") == CommandResult {}
+    expect run_command("preview plan reply show").stdout.contains("table3  solid  set      #ffb300")
+  })
+}
+
+test "damage is reported before a show's chain is compared" with scenarios {
+  with_small_show(() => {
+    write_file("show", small_show.cut_text(" 00 a6 f4 c0 00 c0").0)
+    swap_tables()
+    expect run_command("preview plan reply show") == damaged("it doesn't end with 'end of show:'")
+  })
+}
+
+test "other names and modes don't put a show out of date" with scenarios {
+  with_small_show(() => {
+    renamed = small_plan.replace("table2", "abuela").replace("table3", "primos")
+    write_file("plan", renamed.replace("2 solid", "2 pixels"))
+    write_file("reply", small_reply.replace("04 01", "04 00"))
+    write_file("show", small_show + "\n// Checked at the rehearsal.\n")
+    expect run_command("preview plan reply show") == CommandResult {
+      stdout: """
+        Setup on line 2: opening modes
+          arch    solid  now takes 3 bytes
+          abuela  solid  now takes 3 bytes
+          primos  solid  now takes 3 bytes
+
+        Frame on line 3: cue guests arrive
+          arch    solid  set  #f4a6c0
+          abuela  solid  set  #f4a6c0
+          primos  solid  set  #f4a6c0
+
+        Frame on line 4: cue toast
+          arch    solid  skipped  #f4a6c0
+          abuela  solid  skipped  #f4a6c0
+          primos  solid  set      #ffb300
+
+        """,
+    }
+  })
+}
+
+test "a show with no records is previewed unchecked" with scenarios {
+  with_small_show(() => {
+    write_file("show", small_show.lines()[1..4].join("\n"))
+    expect run_command("preview plan reply show") == CommandResult {
+      stdout: """
+        Setup on line 1: opening modes
+          arch    solid  now takes 3 bytes
+          table2  solid  now takes 3 bytes
+          table3  solid  now takes 3 bytes
+
+        Frame on line 2: cue guests arrive
+          arch    solid  set  #f4a6c0
+          table2  solid  set  #f4a6c0
+          table3  solid  set  #f4a6c0
+
+        Frame on line 3: cue toast
+          arch    solid  skipped  #f4a6c0
+          table2  solid  skipped  #f4a6c0
+          table3  solid  set      #ffb300
+
+        """,
+    }
+
+    swap_tables()
+    expect run_command("preview plan reply show").exit_code == 0
+  })
+}

@@ -2,7 +2,7 @@
 // no code with the program: it copies the message at every hop, and finds each color's byte from
 // the letters of its order.
 import codec
-import server/scenarios { CommandResult, read_file, run_command }
+import server/scenarios { CommandResult, read_file, run_command, write_file }
 import ./main
 
 type Order = rgb | rbg | grb | gbr | brg | bgr
@@ -357,6 +357,37 @@ test "a cue is refused, at its line, just when a lamp can't show its last patter
     } else {
       expect refusals.has(outcome)
       expect read_file("show") is none
+    }
+  })
+}
+
+// The lamps from `kept` on are replaced, in both the plan and the chain. Each has its position as
+// its serial number, so only orders, bulbs and the chain's length can differ.
+test "a show is previewed on just the chains that are wired as the one it was made for" (
+  lamps: Lamps,
+  kept: Size,
+  others: List<Lamp>,
+  paints: List<Paint>,
+) with scenarios {
+  party = Party { lamps, groups: [] }
+  now = Party { ..party, lamps: Lamps.of(lamps.first_items(kept) + others) else lamps }
+  before = lamps.map(lamp => (lamp.order, lamp.bulbs))
+  after = now.lamps.map(lamp => (lamp.order, lamp.bulbs))
+  with_files(party, write_sheet(party, [:cue(paints)]), () => {
+    expect run_command("encode plan reply cues -o show") == CommandResult {}
+    write_file("plan", now.plan())
+    write_file("reply", now.reply())
+    outcome = run_command("preview plan reply show")
+    if before == after {
+      expect outcome.exit_code == 0
+    } else {
+      var at = 0
+      while before.get(at) == after.get(at) { at += 1 }
+      neighbor = if at == 0 { "the controller" } else { "lamp{at - 1}" }
+      expect outcome.exit_code == 1 and outcome.stdout.is_empty()
+      expect outcome.stderr.starts_with(
+        "partylights: mismatch at position {at + 1}, after {neighbor}: the show was made for "
+      )
     }
   })
 }

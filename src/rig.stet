@@ -1,4 +1,4 @@
-// Compares the discovered chain with the plan.
+// Compares the discovered chain with the plan, and with the chain that a show was made for.
 
 import ./chain { Fixture }
 import ./fixture { Hardware }
@@ -17,43 +17,50 @@ pub fn verify(take plan: Plan, take found: List<Fixture>) -> Rig {
   }
 
   // A chain that's wired as planned is never refused.
-  claim succeeds == (first_mismatch((old plan).fixtures, old found) is none)
+  claim succeeds
+    == (first_mismatch((old plan).fixtures.map(one => one.hardware), old found) is none)
 
   // The mismatch that's named is the first.
   claim if fails Mismatch { message } {
-    first_mismatch((old plan).fixtures, old found) is some(at)
+    first_mismatch((old plan).fixtures.map(one => one.hardware), old found) is some(at)
       and message == describe((old plan).fixtures, old found, at)
   }
 
-  if first_mismatch(plan.fixtures, found) is some(at) {
+  if first_mismatch(plan.fixtures.map(one => one.hardware), found) is some(at) {
     fail Mismatch { message: describe(plan.fixtures, found, at) }
   }
 
   Rig { plan, fixtures: found }
 }
 
-// The position, counted from 0, that's nearest the controller of those where the two differ.
-fn first_mismatch(planned: [Planned], found: [Fixture]) -> Size? {
-  claim if result is some(at) {
-    at < max(planned.size, found.size) and not agree(planned, found, at)
+// Refuses a show that was made for a chain with other wiring.
+pub fn Rig.verify_show(self, made_for: [Hardware]) {
+  if first_mismatch(made_for, @fixtures) is some(at) {
+    fail Mismatch { message: @describe_outdated(made_for, at) }
   }
-
-  claim every i in 0..(result else max(planned.size, found.size)) { agree(planned, found, i) }
-
-  shared = min(planned.size, found.size)
-  for at in 0..shared {
-    if planned[at].hardware != found[at].hardware { return at }
-  }
-
-  if planned.size == found.size { none } else { shared }
 }
 
-spec fn agree(planned: [Planned], found: [Fixture], at: Int) -> Bool {
-  0 <= at < planned.size and at < found.size and planned[at].hardware == found[at].hardware
+// The position, counted from 0, that's nearest the controller of those where the two differ.
+fn first_mismatch(expected: [Hardware], found: [Fixture]) -> Size? {
+  claim if result is some(at) {
+    at < max(expected.size, found.size) and not agree(expected, found, at)
+  }
+
+  claim every i in 0..(result else max(expected.size, found.size)) { agree(expected, found, i) }
+
+  shared = min(expected.size, found.size)
+  for at in 0..shared {
+    if expected[at] != found[at].hardware { return at }
+  }
+
+  if expected.size == found.size { none } else { shared }
+}
+
+spec fn agree(expected: [Hardware], found: [Fixture], at: Int) -> Bool {
+  0 <= at < expected.size and at < found.size and expected[at] == found[at].hardware
 }
 
 fn describe(planned: [Planned], found: [Fixture], at: Size) -> Text {
-  neighbor = if at == 0 { "the controller" } else { planned[at - 1].name }
   difference = if at == found.size {
     "the plan has {label(planned[at])}, but the chain ends"
   } else if at == planned.size {
@@ -62,7 +69,24 @@ fn describe(planned: [Planned], found: [Fixture], at: Size) -> Text {
     contrast(planned, planned[at], found[at].hardware)
   }
 
-  "mismatch at position {at + 1}, after {neighbor}: {difference}"
+  "{heading(planned, at)}: {difference}"
+}
+
+fn Rig.describe_outdated(self, made_for: [Hardware], at: Size) -> Text {
+  recorded = if at == made_for.size { "a chain that ends there" } else { made_for[at].summary() }
+  actual = if at == @fixtures.size {
+    "ends"
+  } else {
+    "has {@plan.fixtures[at].name} ({@fixtures[at].hardware.summary()})"
+  }
+
+  difference = "the show was made for {recorded}, but the chain {actual}"
+  "{heading(@plan.fixtures, at)}: {difference}, so encode it again"
+}
+
+fn heading(planned: [Planned], at: Size) -> Text {
+  neighbor = if at == 0 { "the controller" } else { planned[at - 1].name }
+  "mismatch at position {at + 1}, after {neighbor}"
 }
 
 fn contrast(planned: [Planned], expected: Planned, actual: Hardware) -> Text {

@@ -29,6 +29,14 @@ grep -q 'arch  *pixels  set  *#000064 off, repeating$' last
 grep -q 'table20000  solid   set  *#000064$' last
 test "$(grep -c 'skipped  #f4a6c0$' last)" = 19999
 
+# Once the farthest table is replaced, the show is out of date.
+sed 's/00004e20/00004e21/' plan > new_plan
+sed 's/00004e20/00004e21/' reply > new_reply
+code=0
+"$PROGRAM" preview new_plan new_reply show 2> err || code=$?
+test "$code" = 1
+grep -q 'position 20001, after table19999: the show was made for 00004e20 bgr 4' err
+
 # A long show: each of 70,000 cues is saved and previewed, in order.
 echo 'fixture cake 00000001 rgb 1 solid' > plan
 echo '03 00 01 0001 00000001 ff' > reply
