@@ -51,6 +51,19 @@ claim before show.encode(_, steps) {
   any cues.parse returned parsed { parsed == steps }
 }
 
+// A sheet with no cues is never encoded, so it can't replace a good show.
+claim before show.encode(_, steps) { steps.any(step => step is :cue(_)) }
+
+// No message is previewed until its show's records have been checked, and any chain that they give
+// has been found to be the discovered one.
+claim before preview.Player.play(_, _) {
+  any records.parse returned saved {
+    if saved.made_for is some(wiring) {
+      any discovery.parse returned found { wiring == found.map(fixture => fixture.hardware) }
+    }
+  }
+}
+
 // A file is only ever written by that one call, which saves all of it or none.
 claim never uses files except [io.read_text, io.stat, io.is_same_file, io.save_or_print]
 

@@ -24,6 +24,13 @@ pub fn end_of_show(count: Int) -> Text { "{end_label} {count} messages" }
 
 // Refuses a show that is empty, or isn't as its records say. The messages' bytes aren't looked at.
 pub fn parse(text: Str) -> Show {
+  claim if succeeds { result.messages.size > 0 }
+
+  // The chain that's returned is the one that the check found.
+  claim if succeeds {
+    any check returned wiring { wiring == result.made_for }
+  }
+
   var lines = source.lines_and_comments(text)
   wiring = check(lines.filter_map(line => entry(line)))
   lines.retain(line => not line.words.is_empty())
@@ -36,6 +43,12 @@ pub fn parse(text: Str) -> Show {
 
 // Returns the chain that the show was made for, or none if it has no records.
 fn check(entries: [Entry]) -> List<Hardware>? {
+  claim succeeds == (has_no_records(entries) or is_whole(entries))
+  claim if succeeds { (result is none) == has_no_records(entries) }
+  claim if succeeds and result is some(wiring) {
+    entries[0] is :made_for(first) and first == wiring
+  }
+
   messages = entries.count(entry => entry is :message)
   if messages == entries.size { return none }
   if entries.first_where(entry => entry is :malformed(_)) is some(:malformed(line)) {
@@ -94,4 +107,26 @@ fn parse_end_of_show(comment: Str) -> Int? {
   digits = try comment.trim_prefix(end_label).words().first()
   count = try digits.parse_digits(10)
   if comment == end_of_show(count) { count } else { none }
+}
+
+// The rest of this file is only for the proofs.
+
+spec fn has_no_records(entries: [Entry]) -> Bool {
+  every entry in entries { entry is :message }
+}
+
+spec fn is_whole(entries: [Entry]) -> Bool {
+  entries.size >= 2
+    and entries[0] is :made_for(_)
+    and (every at in 1..entries.size - 1 { entries[at] is :message })
+    and entries[entries.size - 1] is :end_of_show(count)
+    and count == entries.size - 2
+}
+
+// If a show with records passes, it's refused once it has lost any run of its lines, whether that's
+// one message or its whole end.
+pub proof fn losing_lines_is_noticed(whole: [Entry], left: [Entry], start: Int, end: Int) {
+  require 0 <= start < end <= whole.size, left == whole[..start] + whole[end..]
+
+  claim if check(whole) returns some(_) and left.size > 0 { check(left) fails }
 }

@@ -35,6 +35,13 @@ pub fn verify(take plan: Plan, take found: List<Fixture>) -> Rig {
 
 // Refuses a show that was made for a chain with other wiring.
 pub fn Rig.verify_show(self, made_for: [Hardware]) {
+  claim succeeds == (made_for == @fixtures.map(fixture => fixture.hardware))
+
+  // The mismatch that's named is the first.
+  claim if fails Mismatch { message } {
+    first_mismatch(made_for, @fixtures) is some(at) and message == @describe_outdated(made_for, at)
+  }
+
   if first_mismatch(made_for, @fixtures) is some(at) {
     fail Mismatch { message: @describe_outdated(made_for, at) }
   }
