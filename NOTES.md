@@ -7,7 +7,8 @@ None.
 1. Every fixture shows exactly the colors that the cue gave it, whatever its color order and mode. A
    cue that a fixture's mode can't carry is refused, and never approximated.
 2. A fixture that a cue leaves as it was is skipped, and skipping never hands one fixture's bytes to
-   another.
+   another. The first frame of `--from` can't know how a fixture was, so it skips only those that no
+   cue has set so far.
 3. A mode change affects only later frames. It changes no light, and no frame before it.
 4. If the chain differs from the plan, the first mismatch is named, and no cue is written.
 5. The preview shows what the fixtures would do with the bytes, and not what the cues meant.
@@ -16,8 +17,13 @@ None.
    it was made for. On any other, the first difference is named.
 8. A show that `encode` wrote is refused if any message line is lost, or if it's cut off anywhere
    before the end of its last line's text.
-9. A show's records are only comments. The messages for a sheet with a cue are byte for byte what
-   they were before shows had records.
+9. A show's records are only comments. The whole show's messages for a sheet with a cue are byte for
+   byte what they were before shows had records.
+10. Whatever modes and lights the chain starts with, the two or three messages that `--from` begins
+    with leave every fixture with just the mode and colors that playing the whole show from the top
+    through that cue would.
+11. On the way there, no fixture is given any colors but those.
+12. Every later message is byte for byte the whole show's.
 
 ## Other rules
 The owner has decided these five:
@@ -37,6 +43,10 @@ The rest:
   2) for what's left of it, such as having no messages or not being UTF-8.
 - Names of fixtures, groups and colors are one word, and ignore case and how an accent was typed. A
   name is defined once, above its first use. A group may hold groups. Two cues may share a name.
+- Spaces around `@12` are ignored, as around a name, and so are zeros before its number. It means a
+  line even if a cue is called `@12`, or the number is huge. `@` alone, `@+12` and `@ 12` are names.
+- `--only` with `--from` or `--to` is refused before any file is read, like any wrong argument, and so
+  before a mismatch.
 - Where several lines of a cue name a fixture, the last wins, and only it has to suit the fixture.
 - A pattern with more colors than the fixture has bulbs is refused, and not cut short.
 - What the lights show before the show is unknown, so a fixture's first color is always sent.
