@@ -9,7 +9,7 @@ import ./source { Line }
 
 pub type Step = cue(Cue) | setup(Setup)
 
-pub data Cue { name: Text, settings: List<Setting> = [] }
+pub data Cue { line: Int, name: Text, settings: List<Setting> = [] }
 
 // Colors that repeat along a fixture's bulbs.
 pub type Pattern = List<Color> where it.size > 0
@@ -31,7 +31,7 @@ pub fn parse(text: Str, plan: Plan) -> List<Step> {
       "mode" => steps.push(:setup(parse_setup(line, plan)))
       "cue" => {
         if line.words.size < 2 { fail line.mistake("expected 'cue NAME'") }
-        steps.push(:cue(Cue { name: line.words[1..].join(" ") }))
+        steps.push(:cue(Cue { line: line.number, name: line.words[1..].join(" ") }))
       }
       "set" => {
         // A frame is read in one set of modes, so a mode line can't be inside a cue.

@@ -7,6 +7,7 @@ import unicode
 import ./chain { Fixture }
 import ./cues
 import ./discovery
+import ./excerpt
 import ./fixture { Hardware }
 import ./plan
 import ./preview { Player }
@@ -27,6 +28,7 @@ type Command =
 
 data Encode {
   out: cli.File?,  // save the messages here, and don't print them
+  to: Text?,       // end at this cue, given by its name or as @LINE
 }
 
 data Preview {
@@ -34,7 +36,7 @@ data Preview {
 }
 
 Options is cli.Cli { command as "COMMAND" }
-Encode is cli.Cli { out as "-o --out" }
+Encode is cli.Cli { out as "-o --out", to as "--to CUE" }
 Preview is cli.Cli
 
 // No cue is encoded or saved unless the chain has been found to match the plan.
@@ -104,7 +106,7 @@ fn run(command: Command) {
       count = load_rig(plan_file, reply).fixtures.size
       print("The chain matches the plan: {count.with_noun("fixture", "fixtures")}.\n")
     }
-    :encode(plan_file, reply, sheet, options) => encode(plan_file, reply, sheet, options.out)
+    :encode(plan_file, reply, sheet, options) => encode(plan_file, reply, sheet, options)
     :preview(plan_file, reply, messages, options) => {
       view = preview.View { shows_hops: options.hops, palette: terminal.palette(:output) }
       play(load_rig(plan_file, reply), view, messages)
@@ -112,9 +114,11 @@ fn run(command: Command) {
   }
 }
 
-fn encode(plan_file: cli.File, reply: cli.File, sheet: cli.File, out: cli.File?) {
+fn encode(plan_file: cli.File, reply: cli.File, sheet: cli.File, options: Encode) {
+  out = options.out
   matched = load_rig(plan_file, reply)
-  messages = load(sheet, text => show.encode(matched, cues.parse(text, matched.plan)))
+  messages =
+    load(sheet, text => excerpt.encode(matched, cues.parse(text, matched.plan), options.to))
   {
     if out is some(target) {
       for input in [plan_file, reply, sheet] {

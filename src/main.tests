@@ -469,3 +469,93 @@ test "a show with no records is previewed unchecked" with scenarios {
     expect run_command("preview plan reply show").exit_code == 0
   })
 }
+
+// The tests from here on choose cues, and add a cake to that chain.
+const party_cues = """
+  cue guests arrive
+  set arch #f4a6c0
+  set table3 #f4a6c0
+  mode arch pixels
+  cue Vals de Sofía
+  set arch #e0457b #ffb300
+  cue toast
+  set table3 #ffb300
+  mode cake solid
+  cue cake
+  set cake #e0457b
+  mode arch solid
+
+  """
+
+const two_dances = """
+  cue dance
+  set table2 #e0457b
+  cue toast
+  set table3 #ffb300
+
+  // After dinner.
+  cue Dance
+  set arch #0000ff
+  cue cake
+  set arch #0000ff
+  set table3 off
+  cue goodnight
+  set all off
+  """
+
+fn with_party(sheet: Str, scene: fn()) {
+  with_example(() => {
+    write_file("plan", small_plan + "fixture cake 000b0007 rgb 1 white\n")
+    write_file("reply", small_reply.replace("ff", "00 00 0001 000b0007\nff"))
+    write_file("cues", sheet)
+    scene()
+  })
+}
+
+// With these options, `encode` prints or saves these messages, and `preview` accepts them.
+fn expect_messages(options: Str, messages: Str) {
+  expected = """
+    // made for: 00a15c01 grb 2, 00c30022 grb 4, 00c30023 brg 4, 000b0007 rgb 1
+    {messages}
+    // end of show: {messages.lines().size} messages
+
+    """
+  expect run_command("encode plan reply cues {options}") == CommandResult { stdout: expected }
+  expect run_command("encode plan reply cues {options} -o show") == CommandResult {}
+  expect read_file("show") == expected
+  expect run_command("preview plan reply show").exit_code == 0
+}
+
+fn expect_refusal(options: Str, refusal: CommandResult) {
+  write_file("show", "the old show")
+  expect run_command("encode plan reply cues {options}") == refusal
+  expect run_command("encode plan reply cues {options} -o show") == refusal
+  expect read_file("show") == "the old show"
+}
+
+test "--to leaves out everything below its cue, even a mode line" with scenarios {
+  with_party(party_cues, () => {
+    expect_messages(
+      "--to toast",
+      """
+        02 00 01 00 01 00 01 00 00  // opening modes
+        01 00 a6 f4 c0 01 00 c0 f4 a6  // cue guests arrive
+        02 00 02  // mode arch pixels
+        01 00 45 e0 7b b3 ff 00  // cue Vals de Sofía
+        01 02 00 00 ff b3  // cue toast
+        """,
+    )
+  })
+}
+
+test "a cue that's missing or ambiguous is refused, and the older show stays" with scenarios {
+  option = "--to"
+  with_party(two_dances, () => {
+    expect_refusal("{option} good", stopped(2, "cues: there's no cue called 'good'"))
+    expect_refusal("{option} @2", stopped(2, "cues: no cue begins on line @2"))
+    expect_refusal(
+      "{option} dance",
+      stopped(2, "cues: the cue name 'dance' is ambiguous: use @1 or @7"),
+    )
+  })
+}

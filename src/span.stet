@@ -1,0 +1,62 @@
+// Finds the cues that the command line chooses.
+
+import unicode
+import ./cues { Cue, Step }
+import ./source
+
+// A cue, and its place among the sheet's steps, counted from 0.
+pub data Chosen { at: Size, name: Str, line: Int }
+
+// How a cue is asked for. A line has no number if it's too large for any sheet to have.
+type Query = named(key: Text) | on_line(number: Int?)
+
+// Finds the one cue that has this name, or begins on this `@LINE`.
+pub fn find(steps: [Step], typed: Str) -> Chosen {
+  from steps
+
+  spelling = unicode.words(typed).join(" ")
+  query = parse_query(spelling)
+  found = matching(steps, query)
+  if found.size == 1 { return found[0] }
+  if found.size > 1 {
+    offers = found.map(cue => "@{cue.line}").join(" or ")
+    fail refusal("the cue name '{spelling}' is ambiguous: use {offers}")
+  }
+
+  match query {
+    :named(_) => fail refusal("there's no cue called '{spelling}'")
+    :on_line(_) => fail refusal("no cue begins on line {spelling}")
+  }
+}
+
+fn parse_query(spelling: Str) -> Query {
+  if spelling.strip_prefix("@") is some(digits)
+      and not digits.is_empty()
+      and digits.bytes.all(byte => byte.is_digit()) {
+    return :on_line(digits.parse_digits(10))
+  }
+
+  :named(unicode.name_key(spelling))
+}
+
+fn matching(steps: [Step], query: Query) -> List<Chosen> {
+  from steps
+
+  var found = List<Chosen>()
+  for at, step in steps {
+    if step is :cue(cue) and query.matches(cue) {
+      found.push(Chosen { at, name: cue.name, line: cue.line })
+    }
+  }
+
+  found
+}
+
+fn Query.matches(self, cue: Cue) -> Bool {
+  match self {
+    :named(key) => key == unicode.name_key(cue.name)
+    :on_line(number) => number == cue.line
+  }
+}
+
+fn refusal(message: Str) -> source.Mistake { source.Mistake { line: none, message } }
