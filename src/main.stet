@@ -28,7 +28,8 @@ type Command =
 
 data Encode {
   out: cli.File?,  // save the messages here, and don't print them
-  to: Text?,       // end at this cue, given by its name or as @LINE
+  from: Text?,     // start at this cue, given by its name or as @LINE
+  to: Text?,       // end at this cue
 }
 
 data Preview {
@@ -36,7 +37,7 @@ data Preview {
 }
 
 Options is cli.Cli { command as "COMMAND" }
-Encode is cli.Cli { out as "-o --out", to as "--to CUE" }
+Encode is cli.Cli { out as "-o --out", from as "--from CUE", to as "--to CUE" }
 Preview is cli.Cli
 
 // No cue is encoded or saved unless the chain has been found to match the plan.
@@ -117,8 +118,10 @@ fn run(command: Command) {
 fn encode(plan_file: cli.File, reply: cli.File, sheet: cli.File, options: Encode) {
   out = options.out
   matched = load_rig(plan_file, reply)
-  messages =
-    load(sheet, text => excerpt.encode(matched, cues.parse(text, matched.plan), options.to))
+  messages = load(
+    sheet,
+    text => excerpt.encode(matched, cues.parse(text, matched.plan), options.from, options.to),
+  )
   {
     if out is some(target) {
       for input in [plan_file, reply, sheet] {

@@ -549,7 +549,7 @@ test "--to leaves out everything below its cue, even a mode line" with scenarios
 }
 
 test "a cue that's missing or ambiguous is refused, and the older show stays" with scenarios {
-  option = "--to"
+  option = each("--from", "--to")
   with_party(two_dances, () => {
     expect_refusal("{option} good", stopped(2, "cues: there's no cue called 'good'"))
     expect_refusal("{option} @2", stopped(2, "cues: no cue begins on line @2"))
@@ -557,5 +557,73 @@ test "a cue that's missing or ambiguous is refused, and the older show stays" wi
       "{option} dance",
       stopped(2, "cues: the cue name 'dance' is ambiguous: use @1 or @7"),
     )
+  })
+}
+
+test "--from sends every look so far, and then the rest of the show" with scenarios {
+  with_party(party_cues, () => {
+    expect_messages(
+      "--from 'vals  de SOFÍA'",
+      """
+        02 00 02 00 01 00 01 00 00  // modes for cue Vals de Sofía
+        01 00 45 e0 7b b3 ff 00 01 00 c0 f4 a6  // cue Vals de Sofía
+        01 02 00 00 ff b3  // cue toast
+        02 03 00 01  // mode cake solid
+        01 03 00 e0 45 7b  // cue cake
+        02 00 01  // mode arch solid
+        """,
+    )
+  })
+}
+
+test "--from and --to choose a run of cues" with scenarios {
+  with_party(two_dances, () => {
+    expect_messages(
+      "--from @7 --to cake",
+      """
+        02 00 01 00 01 00 01 00 00  // modes for cue Dance
+        01 00 00 00 ff 00 45 e0 7b 00 00 ff b3  // cue Dance
+        01 02 00 00 00 00  // cue cake
+        """,
+    )
+  })
+}
+
+test "the first cue is jumped to like any other, and a run may end where it starts" with scenarios {
+  with_party(party_cues, () => {
+    expect_messages(
+      "--from 'guests arrive' --to @1",
+      """
+        02 00 01 00 01 00 01 00 00  // modes for cue guests arrive
+        01 00 a6 f4 c0 01 00 c0 f4 a6  // cue guests arrive
+        """,
+    )
+  })
+}
+
+test "a run of cues can't go backward" with scenarios {
+  with_party(party_cues, () => {
+    expect_refusal(
+      "--from cake --to toast",
+      stopped(2, "cues: the --to cue, 'toast' (@7), comes before the --from cue, 'cake' (@10)"),
+    )
+  })
+}
+
+const unsuitable_cue = "cue last dance\nset arch #e0457b #ffb300\n"
+const arch_is_solid = "cues:14: arch is in solid mode here, which shows one color on all its bulbs"
+
+test "a mismatch is reported first, then the sheet, then --from and then --to" with scenarios {
+  options = "--to supper --from lunch"
+  with_party(party_cues, () => {
+    expect_refusal(options, stopped(2, "cues: there's no cue called 'lunch'"))
+    write_file("cues", party_cues + unsuitable_cue)
+    expect_refusal(options, stopped(2, arch_is_solid))
+    write_file("cues", "")
+    expect_refusal(options, stopped(2, "cues: the sheet has no cues"))
+    write_file("reply", small_reply)
+    mismatch =
+      "mismatch at position 4, after table3: the plan has cake (000b0007), but the chain ends"
+    expect_refusal(options, stopped(1, mismatch))
   })
 }

@@ -74,11 +74,14 @@ fn send(edit fixtures: [Fixture], edit messages: List<Message>, take message: Me
     if leads(old fixtures, (old message).bytes, after) { fixtures == after }
   }
 
-  _ = chain.receive(edit fixtures, message.bytes) catch _ {
+  message.play_on(edit fixtures)
+  messages.push(message)
+}
+
+pub fn Message.play_on(self, edit fixtures: [Fixture]) {
+  _ = chain.receive(edit fixtures, @bytes) catch _ {
     panic("the chain accepts every message that's composed for it")
   }
-
-  messages.push(message)
 }
 
 // This skips nobody, even if the reply has them in the right mode. A rehearsal may have changed

@@ -7,11 +7,28 @@ import ./source
 // A cue, and its place among the sheet's steps, counted from 0.
 pub data Chosen { at: Size, name: Str, line: Int }
 
+// With no first cue, the show starts at the top, and with no last cue it runs to the end.
+pub data Span { first: Chosen?, last: Chosen? }
+
 // How a cue is asked for. A line has no number if it's too large for any sheet to have.
 type Query = named(key: Text) | on_line(number: Int?)
 
+pub fn choose(steps: [Step], first: Text?, last: Text?) -> Span {
+  from steps
+
+  start = if first is some(typed) { some(find(steps, typed)) } else { none }
+  end = if last is some(typed) { some(find(steps, typed)) } else { none }
+  if start is some(lower) and end is some(upper) and upper.at < lower.at {
+    fail refusal("the --to cue, {upper.label()}, comes before the --from cue, {lower.label()}")
+  }
+
+  Span { first: start, last: end }
+}
+
+fn Chosen.label(self) -> Text { "'{@name}' (@{@line})" }
+
 // Finds the one cue that has this name, or begins on this `@LINE`.
-pub fn find(steps: [Step], typed: Str) -> Chosen {
+fn find(steps: [Step], typed: Str) -> Chosen {
   from steps
 
   spelling = unicode.words(typed).join(" ")
