@@ -30,14 +30,19 @@ data Encode {
   out: cli.File?,  // save the messages here, and don't print them
   from: Text?,     // start at this cue, given by its name or as @LINE
   to: Text?,       // end at this cue
-}
+  only: Text?,     // start and end at this cue
+} where only is none or (from is none and to is none), "--only can't be given with --from or --to"
 
 data Preview {
   hops: Bool,  // also show the bytes that each fixture takes and forwards
 }
 
 Options is cli.Cli { command as "COMMAND" }
-Encode is cli.Cli { out as "-o --out", from as "--from CUE", to as "--to CUE" }
+
+Encode is cli.Cli {
+  out as "-o --out", from as "--from CUE", to as "--to CUE", only as "--only CUE"
+}
+
 Preview is cli.Cli
 
 // No cue is encoded or saved unless the chain has been found to match the plan.
@@ -117,11 +122,11 @@ fn run(command: Command) {
 
 fn encode(plan_file: cli.File, reply: cli.File, sheet: cli.File, options: Encode) {
   out = options.out
+  first = options.only else options.from
+  last = options.only else options.to
   matched = load_rig(plan_file, reply)
-  messages = load(
-    sheet,
-    text => excerpt.encode(matched, cues.parse(text, matched.plan), options.from, options.to),
-  )
+  messages =
+    load(sheet, text => excerpt.encode(matched, cues.parse(text, matched.plan), first, last))
   {
     if out is some(target) {
       for input in [plan_file, reply, sheet] {

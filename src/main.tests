@@ -549,7 +549,7 @@ test "--to leaves out everything below its cue, even a mode line" with scenarios
 }
 
 test "a cue that's missing or ambiguous is refused, and the older show stays" with scenarios {
-  option = each("--from", "--to")
+  option = each("--from", "--to", "--only")
   with_party(two_dances, () => {
     expect_refusal("{option} good", stopped(2, "cues: there's no cue called 'good'"))
     expect_refusal("{option} @2", stopped(2, "cues: no cue begins on line @2"))
@@ -625,5 +625,48 @@ test "a mismatch is reported first, then the sheet, then --from and then --to" w
     mismatch =
       "mismatch at position 4, after table3: the plan has cake (000b0007), but the chain ends"
     expect_refusal(options, stopped(1, mismatch))
+  })
+}
+
+test "--only gives back borrowed modes, though the show ends there" with scenarios {
+  sheet = """
+    mode arch pixels
+    cue waltz
+    set arch #e0457b #ffb300
+    set table2 #404040
+    set table3 #f4a6c0
+    mode all white
+    cue candles
+    set cake #808080
+    cue goodnight
+    set all off
+    """
+
+  with_party(sheet, () => {
+    expect_messages(
+      "--only candles",
+      """
+        02 00 02 00 00 00 01 00 00  // modes for cue candles
+        01 00 45 e0 7b b3 ff 00 00 40 00 c0 f4 a6 00 80  // cue candles
+        02 00 00 01 00 00  // modes after cue candles
+        """,
+    )
+  })
+}
+
+test "a sheet is refused for a cue that isn't chosen" with scenarios {
+  with_party(party_cues + unsuitable_cue + "cue goodnight\nset all off", () => {
+    expect_refusal("--only toast", stopped(2, arch_is_solid))
+    expect_refusal("--only goodnight", stopped(2, arch_is_solid))
+  })
+}
+
+test "--only can't be given with --from or --to" with scenarios {
+  others = each("--from toast", "--to toast", "--from toast --to toast")
+  with_party(party_cues, () => {
+    expect_refusal(
+      "--only toast {others}",
+      stopped(2, "--only can't be given with --from or --to (see --help)"),
+    )
   })
 }
