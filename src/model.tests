@@ -253,6 +253,10 @@ fn tables(printed: Str) -> List<List<Text>> {
   })
 }
 
+fn message_on(line: Str) -> List<u8> {
+  codec.from_hex(line.cut('/').0.replace(" ", "")) else panic("a message is hex")
+}
+
 fn with_files(party: Party, sheet: Sheet, scene: fn()) {
   scenarios.run(
     main.main,
@@ -276,7 +280,7 @@ fn check_show(party: Party, steps: [Step]) {
 
     var states = party.lamps.map(lamp => State { mode: lamp.actual })
     for index, line in lines[1..count + 1] {
-      var message = codec.from_hex(line.cut('/').0.replace(" ", "")) else panic("a message is hex")
+      var message = message_on(line)
       var hop_rows = List<Text>(), mode_rows = List<Text>()
       for at, lamp in party.lamps {
         edit state = states[at]
@@ -390,4 +394,105 @@ test "a show is previewed on just the chains that are wired as the one it was ma
       )
     }
   })
+}
+
+// Sends a show's line down the chain, and returns whether each lamp took anything from it.
+fn Party.play(self, edit states: [State], line: Str) -> List<Bool> {
+  var message = message_on(line), takers = List<Bool>()
+  for at, lamp in @lamps {
+    takers.push(hop(lamp, edit states[at], edit message) is not none)
+  }
+
+  expect message.size == 1
+  takers
+}
+
+// Each mode carries all that the one before it does.
+fn sending_mode(look: State) -> Mode {
+  least = if Set.of(look.colors).size > 1 {
+    Mode.pixels
+  } else if look.colors.any(hex => hex != hex[..2].repeat(3)) {
+    Mode.solid
+  } else {
+    Mode.white
+  }
+
+  Mode.all[max(Int(least), Int(look.mode))]
+}
+
+// Checks the lines that jump to these looks, against the whole show's lines as far as that cue.
+fn Party.check_jump(self, jump: [Str], looks: [State], from_the_top: [Str], stale: Shade) {
+  start =
+    @lamps.map(lamp => State { mode: lamp.actual, colors: List.filled(lamp.bulbs, "{stale.hex}") })
+  var expected = copy start, states = copy start
+  for line in from_the_top { _ = @play(edit expected, line) }
+
+  expect jump[0].ends_with("  // modes for cue next")
+  expect @play(edit states, jump[0]).all(took => took)
+  expect states.map(state => state.mode) == looks.map(sending_mode)
+  expect states.map(state => state.colors) == start.map(state => state.colors)
+
+  expect jump[1].ends_with("  // cue next")
+  expect @play(edit states, jump[1]) == looks.map(look => not look.colors.is_empty())
+  expect states.map(state => state.colors) == expected.map(state => state.colors)
+
+  borrowers = looks.map(look => sending_mode(look) != look.mode)
+  expect jump.size == if borrowers.has(true) { 3 } else { 2 }
+  if jump.size == 3 {
+    expect jump[2].ends_with("  // modes after cue next")
+    expect @play(edit states, jump[2]) == borrowers
+  }
+
+  expect states == expected
+}
+
+// The mode lines for `all` make it common for a lamp to keep colors that its mode can't carry.
+test "any run of cues leaves the lamps as the whole show would, however they start" (
+  party: Party,
+  earlier: List<Step>,
+  mode: Mode,
+  later: List<Step>,
+  picks: (Size, Size),
+  stale: Shade,
+) with scenarios {
+  var steps: List<Step> = [:change(:all, :pixels)]
+  steps += earlier + [:change(:all, mode), :cue([])] + later
+  sheet = write_sheet(party, steps)
+
+  // For each cue, its line's number in the sheet, and its frame's index among the show's lines.
+  var cue_lines = List<Int>(), frames = List<Int>()
+  for index, line in sheet.lines {
+    if line == "cue next" { cue_lines.push(index + 1) }
+  }
+
+  for index, step in steps {
+    if step is :cue(_) { frames.push(index + 2) }
+  }
+
+  first = picks.0 % frames.size
+  last = first + picks.1 % (frames.size - first)
+
+  with_files(party, sheet, () => {
+    whole_text = run_command("encode plan reply cues").stdout
+    whole = whole_text.lines()
+    expect party.messages("--to @{cue_lines[last]}") == whole[1..frames[last] + 1].join("\n")
+
+    jump = party.messages("--only @{cue_lines[first]}")
+    below = frames[first] + 1
+    party.check_jump(jump.lines(), sheet.history[frames[first] - 1], whole[1..below], stale)
+    expect party.messages("--from @{cue_lines[first]}")
+      == (jump.lines() + whole[below..whole.size - 1]).join("\n")
+    expect party.messages("--from @{cue_lines[first]} --to @{cue_lines[last]}")
+      == (jump.lines() + whole[below..frames[last] + 1]).join("\n")
+  })
+}
+
+// What `encode` writes between its records with these options. `preview` has to accept the show.
+fn Party.messages(self, options: Str) -> Text {
+  expect run_command("encode plan reply cues {options} -o show") == CommandResult {}
+  expect run_command("preview plan reply show").exit_code == 0
+  show = read_file("show") else panic("the show was saved")
+  lines = show.lines()
+  expect lines[0] == @made_for() and lines.last() == "// end of show: {lines.size - 2} messages"
+  lines[1..lines.size - 1].join("\n")
 }

@@ -29,6 +29,14 @@ grep -q 'arch  *pixels  set  *#000064 off, repeating$' last
 grep -q 'table20000  solid   set  *#000064$' last
 test "$(grep -c 'skipped  #f4a6c0$' last)" = 19999
 
+# After a change to white, the arch has to borrow pixels for its look, and each table solid.
+printf 'mode all white\ncue candles\n' >> cues
+"$PROGRAM" encode plan reply cues --only candles -o jump
+"$PROGRAM" preview plan reply jump > jumped
+grep -q 'arch  *pixels  set  *#000064 off, repeating$' jumped
+test "$(grep -c 'solid   set  #f4a6c0$' jumped)" = 19999
+test "$(tail -n 20001 jumped | grep -c 'white  now takes 1 byte$')" = 20001
+
 # Once the farthest table is replaced, the show is out of date.
 sed 's/00004e20/00004e21/' plan > new_plan
 sed 's/00004e20/00004e21/' reply > new_reply
@@ -52,3 +60,16 @@ awk 'BEGIN {
 test "$(tail -n 1 show)" = '// end of show: 70001 messages'
 "$PROGRAM" preview plan reply show > previewed
 cmp expected previewed
+
+# Everything below a late cue is the whole show's.
+"$PROGRAM" encode plan reply cues --from @131999 -o jump
+test "$(sed -n 3p jump)" = '01 00 01 01 d0  // cue 66000'
+sed '1,66002d;$d' show > expected
+sed '1,3d;$d' jump | cmp expected -
+
+# If they all have one name, every one is offered.
+sed 's/^cue .*/cue dance/' cues > dances
+code=0
+"$PROGRAM" encode plan reply dances --from dance 2> err || code=$?
+test "$code" = 2
+test "$(tr ' ' '\n' < err | grep -c '^@[0-9]*$')" = 70000
