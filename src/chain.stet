@@ -39,6 +39,10 @@ pub fn receive(edit chain: [Fixture], message: [u8]) -> List<wire.Hop> {
     }
   }
 
+  claim every after: [Fixture] {
+    if brings(old chain, message, after) { succeeds and chain == after }
+  }
+
   kind = message.first() else fail Fault.unknown_kind
   if kind == frame_kind { return receive_frame(edit chain, message[1..]) }
   if kind == setup_kind { return receive_setup(edit chain, message[1..]) }
@@ -108,16 +112,55 @@ pub spec fn leads_by(
   portions: [wire.Portion],
   after: [Fixture],
 ) -> Bool {
+  brings_by(before, message, portions, after)
+    and if message[0] == frame_kind {
+      every i in 0..before.size { portions[i] is none or after[i] != before[i] }
+    }
+}
+
+// The same, except that a frame may send a fixture the colors that it already has.
+pub spec fn brings(before: [Fixture], message: [u8], after: [Fixture]) -> Bool {
+  any portions: [wire.Portion] { brings_by(before, message, portions, after) }
+}
+
+spec fn brings_by(
+  before: [Fixture],
+  message: [u8],
+  portions: [wire.Portion],
+  after: [Fixture],
+) -> Bool {
   if message.size == 0 or portions.size != before.size or after.size != before.size { return false }
   if message[0] == frame_kind {
-    wire.delivers(message[1..], frame_sizes(before), portions, 0) and every i in 0..before.size {
-      took_colors(before[i], portions[i], after[i])
-        and (portions[i] is none or after[i] != before[i])
-    }
+    wire.delivers(message[1..], frame_sizes(before), portions, 0)
+      and every i in 0..before.size { took_colors(before[i], portions[i], after[i]) }
   } else {
     message[0] == setup_kind
       and wire.delivers(message[1..], setup_sizes(before), portions, 0)
       and every i in 0..before.size { took_mode(before[i], portions[i], after[i]) }
+  }
+}
+
+// The chain `known`, with any lights that it doesn't give left as they are in `start`.
+pub spec fn laid_over(known: [Fixture], start: [Fixture]) -> [Fixture] {
+  range_list(0, min(known.size, start.size))
+    .map(at => Fixture { ..known[at], lights: known[at].lights else start[at].lights })
+}
+
+// A message does the same whatever the lights that weren't known turn out to be.
+pub proof fn unknown_lights_stay(
+  before: [Fixture],
+  message: [u8],
+  after: [Fixture],
+  start: [Fixture],
+) {
+  require leads(before, message, after), start.size == before.size
+
+  claim brings(laid_over(before, start), message, laid_over(after, start))
+
+  prove every portions: [wire.Portion] {
+    if leads_by(before, message, portions, after) {
+      brings_by(laid_over(before, start), message, portions, laid_over(after, start))
+    }
   }
 }
 

@@ -1,12 +1,29 @@
 // Builds the messages that take a chain straight to a cue, whatever it was doing.
 
-import ./chain { Fixture }
+import ./chain { Fixture, brings, laid_over, leads }
 import ./compose
 import ./fixture { Mode }
 import ./show { Message }
 
 // `target` is the chain as the whole show leaves it after the cue.
 pub fn messages(target: [Fixture], cue_name: Str) -> List<Message> {
+  claim result.size == if target.any(one => carrying_mode(one) != one.mode) { 3 } else { 2 }
+
+  // The first message gives every fixture its mode, whatever it was in.
+  claim every start: [Fixture] {
+    if is_same_chain(start, target) {
+      leads(start, result[0].bytes, laid_over(prepared(target), start))
+    }
+  }
+
+  // The frame skips just the fixtures that have no look.
+  claim leads(prepared(target), result[1].bytes, lit(target))
+  claim if result.size == 3 {
+    leads(lit(target), result[2].bytes, target)
+  } else {
+    lit(target) == target
+  }
+
   // No lights are taken as known, so the frame skips only the fixtures that have no look.
   ready = target.map(one => Fixture { hardware: one.hardware, mode: carrying_mode(one) })
   modes_for = compose.setup(ready.map(one => some(one.mode)))
@@ -29,6 +46,12 @@ pub fn messages(target: [Fixture], cue_name: Str) -> List<Message> {
 
 // A fixture keeps its colors through a mode change, so its own mode may not be able to send them.
 fn carrying_mode(target: Fixture) -> Mode {
+  // The mode that's chosen can send the look, and one is only borrowed where it's needed.
+  claim if target.lights is some(colors) and colors.size == target.hardware.bulbs {
+    target.hardware.can_show(result, colors)
+      and (result == target.mode) == target.hardware.can_show(target.mode, colors)
+  }
+
   look = target.lights else return target.mode
   if target.hardware.can_show(target.mode, look) { return target.mode }
   if target.hardware.can_show(:solid, look) { :solid } else { :pixels }
@@ -37,4 +60,43 @@ fn carrying_mode(target: Fixture) -> Mode {
 // Returns none if the fixture borrows no mode.
 fn mode_to_restore(target: Fixture) -> Mode? {
   if carrying_mode(target) == target.mode { none } else { target.mode }
+}
+
+// The rest of this file is only for the proofs.
+
+// Whatever modes and lights the chain starts with, it accepts each message and ends as the target.
+// On the way, each fixture has the lights that it started with, and then those that it ends with.
+pub proof fn arrives_from_anywhere(target: [Fixture], cue_name: Str, start: [Fixture]) {
+  require is_same_chain(start, target)
+
+  claim if messages(target, cue_name) returns sent {
+    brings(start, sent[0].bytes, laid_over(prepared(target), start))
+      and brings(laid_over(prepared(target), start), sent[1].bytes, laid_over(lit(target), start))
+      and if sent.size == 3 {
+        brings(laid_over(lit(target), start), sent[2].bytes, laid_over(target, start))
+      } else {
+        sent.size == 2 and lit(target) == target
+      }
+  }
+
+  if messages(target, cue_name) returns sent {
+    chain.unknown_lights_stay(prepared(target), sent[1].bytes, lit(target), start)
+    if sent.size == 3 {
+      chain.unknown_lights_stay(lit(target), sent[2].bytes, target, start)
+    }
+  }
+}
+
+pub spec fn is_same_chain(one: [Fixture], other: [Fixture]) -> Bool {
+  one.size == other.size and every at in 0..one.size { one[at].hardware == other[at].hardware }
+}
+
+// What's known of the chain after the first message.
+spec fn prepared(target: [Fixture]) -> [Fixture] {
+  target.map(one => Fixture { ..one, mode: carrying_mode(one), lights: none })
+}
+
+// What's known of it after the frame.
+spec fn lit(target: [Fixture]) -> [Fixture] {
+  target.map(one => Fixture { ..one, mode: carrying_mode(one) })
 }
