@@ -10,6 +10,8 @@ const record_size = 8
 
 // Returns the fixtures, nearest first. A reply doesn't say what their lights are showing.
 pub fn parse(text: Str) -> List<Fixture> {
+  claim if succeeds { result.all(fixture => fixture.lights is none) }
+
   var bytes = List<u8>()
   for line in source.lines(text) { bytes.append(line.bytes()) }
   if bytes.first() != reply_kind { fail damaged("a discovery reply begins with 03") }

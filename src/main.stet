@@ -15,6 +15,7 @@ import ./records
 import ./rig { Rig }
 import ./show
 import ./source
+import ./span
 
 // Builds and previews the messages for a chain of party lights.
 data Options { command: Command }
@@ -61,6 +62,12 @@ claim before show.encode(_, steps) {
 
 // A sheet with no cues is never encoded, so it can't replace a good show.
 claim before show.encode(_, steps) { steps.any(step => step is :cue(_)) }
+
+// Nothing is written unless the chosen cues were found, and in order.
+claim before io.save_or_print(_, _) { span.choose returned _ }
+
+// No show assumes anything about the lights that it starts with.
+claim before show.encode(matched, _) { matched.fixtures.all(one => one.lights is none) }
 
 // No message is previewed until its show's records have been checked, and any chain that they give
 // has been found to be the discovered one.

@@ -1,6 +1,6 @@
 // Turns a cue sheet's steps into the messages of a show, and writes those as text.
 
-import ./chain { Fixture, leads }
+import ./chain { Fixture, brings, laid_over, leads }
 import ./compose
 import ./cues { Cue, Setup, Step }
 import ./fixture { Mode }
@@ -164,10 +164,33 @@ proof fn same_start_means_the_same(rig: Rig, one: [Step], other: [Step], count: 
   if count > 0 { same_start_means_the_same(rig, one, other, count - 1) }
 }
 
+// Whatever modes and lights the chain starts with, it accepts each message of the whole show, and
+// is then as the sheet means. A fixture that no cue has set so far has the lights it started with.
+pub proof fn plays_from_anywhere(rig: Rig, steps: [Step], start: [Fixture], at: Int) {
+  require is_wired_as(rig.plan, start), rig.fixtures.all(one => one.lights is none)
+  require 0 <= at <= steps.size
+
+  claim if encode(rig, steps) returns whole {
+    before = if at == 0 { start } else { laid_over(meant(rig, steps, at - 1), start) }
+    brings(before, whole[at].bytes, laid_over(meant(rig, steps, at), start))
+  }
+
+  if at == 0 {
+    prove laid_over(meant(rig, steps, 0), start) == opened(rig.plan, start)
+  } else if encode(rig, steps) returns whole {
+    chain.unknown_lights_stay(
+      meant(rig, steps, at - 1),
+      whole[at].bytes,
+      meant(rig, steps, at),
+      start,
+    )
+  }
+}
+
 // The rest of this file says what a cue sheet means, without any bytes.
 
 // The chain as the sheet means it to be, after the opening and the first `count` steps.
-spec fn meant(rig: Rig, steps: [Step], count: Int) -> [Fixture] {
+pub spec fn meant(rig: Rig, steps: [Step], count: Int) -> [Fixture] {
   decreases count
   claim is_wired_as(rig.plan, result)
 
