@@ -156,12 +156,6 @@ pub proof fn unknown_lights_stay(
   require leads(before, message, after), start.size == before.size
 
   claim brings(laid_over(before, start), message, laid_over(after, start))
-
-  prove every portions: [wire.Portion] {
-    if leads_by(before, message, portions, after) {
-      brings_by(laid_over(before, start), message, portions, laid_over(after, start))
-    }
-  }
 }
 
 spec fn took_colors(before: Fixture, portion: wire.Portion, after: Fixture) -> Bool {

@@ -79,15 +79,17 @@ pub proof fn arrives_from_anywhere(target: [Fixture], cue_name: Str, start: [Fix
       }
   }
 
+  // What each message does to the known lights carries over to any others.
   if messages(target, cue_name) returns sent {
     chain.unknown_lights_stay(prepared(target), sent[1].bytes, lit(target), start)
     if sent.size == 3 {
+      // Giving back the borrowed modes changes no light.
       chain.unknown_lights_stay(lit(target), sent[2].bytes, target, start)
     }
   }
 }
 
-pub spec fn is_same_chain(one: [Fixture], other: [Fixture]) -> Bool {
+spec fn is_same_chain(one: [Fixture], other: [Fixture]) -> Bool {
   one.size == other.size and every at in 0..one.size { one[at].hardware == other[at].hardware }
 }
 
