@@ -1,7 +1,10 @@
 # Notes
 
 ## Open questions
-None.
+- **Should `dim` be able to dim colors that a fixture's mode can't carry?** A fixture keeps its colors
+  through a mode change, so it may be in `solid` mode with a pattern from `pixels`. The ticket has `dim`
+  work in every mode and add no message, but no frame can hold that pattern. For now rule 1 wins, and
+  the sheet is refused. Allowing it would take messages that borrow a mode, as `--from` sends.
 
 ## Rules that must always hold
 1. Every fixture shows exactly the colors that the cue gave it, whatever its color order and mode. A
@@ -24,6 +27,9 @@ None.
     through that cue would.
 11. On the way there, no fixture is given any colors but those.
 12. Every later message is byte for byte the whole show's.
+13. A `dim` line never makes any bulb's red, green or blue larger.
+14. A `dim` line changes no fixture outside its target.
+15. A sheet with no `dim` line gets the same show as before there was `dim`.
 
 ## Other rules
 The owner has decided these five:
@@ -47,8 +53,13 @@ The rest:
   line even if a cue is called `@12`, or the number is huge. `@` alone, `@+12` and `@ 12` are names.
 - `--only` with `--from` or `--to` is refused before any file is read, like any wrong argument, and so
   before a mismatch.
-- Where several lines of a cue name a fixture, the last wins, and only it has to suit the fixture.
-- A pattern with more colors than the fixture has bulbs is refused, and not cut short.
+- Where several `set` lines of a cue name a fixture, the last wins, and the `dim` lines below it dim
+  its colors. Only the colors that the cue ends with have to suit the mode, so any can be dimmed to 0%.
+- Colors that don't suit the mode are refused even if they're already showing, so even after
+  `dim … 100%`. The line that's named is the cue's last `set` for that fixture, or else its last `dim`.
+- If the `set` that wins has more colors than the fixture has bulbs, it's refused, and not cut short.
+- A `dim` line dims a fixture once, however many of a group's members hold it.
+- A percentage may have zeros before it, as in `040%`, but no sign or point.
 - What the lights show before the show is unknown, so a fixture's first color is always sent.
 - A cue that changes nothing still gets a frame, which is just `01`.
 - A damaged reply is a wrong input (exit code 2), and not a mismatch.
