@@ -4,6 +4,15 @@ pub data Color { red: u8, green: u8, blue: u8 }
 
 pub const off = Color { red: 0, green: 0, blue: 0 }
 
+pub type Percent = Int where 0 <= it <= 100
+
+pub fn Color.dimmed(self, percent: Percent) -> Color {
+  Color { red: share(@red, percent), green: share(@green, percent), blue: share(@blue, percent) }
+}
+
+// This rounds to the nearest whole number, with halves going up.
+fn share(level: u8, percent: Percent) -> u8 { u8((Int(level) * percent + 50) / 100) }
+
 // The order in which a fixture's bulbs expect a color's three bytes.
 pub table Order | code: u8 {
   rgb           | 0

@@ -34,3 +34,9 @@ test "any bytes decode to colors that encode to the same bytes" (
   bytes = supply[..hardware.portion_size(mode)]
   expect hardware.encode(mode, hardware.decode(mode, bytes)) == bytes
 }
+
+test "dimming rounds to the nearest whole number, with halves going up" {
+  expect gold.dimmed(50) == Color { red: 0x80, green: 0x5a, blue: 0x00 }
+  expect Color { red: 49, green: 50, blue: 250 }.dimmed(1) == Color { red: 0, green: 1, blue: 3 }
+  expect blush.dimmed(100) == blush and blush.dimmed(0) == off
+}

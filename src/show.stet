@@ -119,7 +119,7 @@ fn frame(plan: Plan, fixtures: [Fixture], cue: Cue) -> Message {
   claim succeeds == cue_suits(cue, fixtures)
   claim if succeeds { leads(fixtures, result.bytes, after_cue(fixtures, cue)) }
 
-  wanted = cue.wanted(plan)
+  wanted = cue.wanted(plan, fixtures)
   bytes = compose.frame(fixtures, wanted) catch compose.CannotShow { position } {
     name = plan.fixtures[position].name
     mode = fixtures[position].mode
@@ -214,7 +214,10 @@ spec fn after_step(fixtures: [Fixture], step: Step) -> [Fixture] {
 spec fn after_cue(fixtures: [Fixture], cue: Cue) -> [Fixture] {
   range_list(0, fixtures.size).map(at => {
     before = fixtures[at]
-    Fixture { ..before, lights: cue.colors_at(at, before.hardware.bulbs) else before.lights }
+    Fixture {
+      ..before,
+      lights: cue.colors_at(at, before.hardware.bulbs, before.lights) else before.lights,
+    }
   })
 }
 
@@ -234,7 +237,7 @@ spec fn suits(step: Step, fixtures: [Fixture]) -> Bool {
 spec fn cue_suits(cue: Cue, fixtures: [Fixture]) -> Bool {
   every at, fixture in fixtures {
     cue.fits(at, fixture.hardware.bulbs)
-      and if cue.colors_at(at, fixture.hardware.bulbs) is some(colors) {
+      and if cue.colors_at(at, fixture.hardware.bulbs, fixture.lights) is some(colors) {
         fixture.hardware.can_show(fixture.mode, colors)
       }
   }

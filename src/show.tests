@@ -51,3 +51,36 @@ test "colors that the current mode can't carry are refused at their line" {
     message: "cake is in white mode here, which shows one shade of white, such as #404040",
   }
 }
+
+const stripes_in_solid_mode =
+  "mode arch pixels\ncue a\nset arch #800000 #000080\nmode arch solid\ncue b\n"
+
+test "kept colors that the mode can't carry are refused at the line that dims them" {
+  percent = each(1, 50, 100)
+  expect show_for(stripes_in_solid_mode + "dim all {percent}%\ndim cake 0%") fails source.Mistake {
+    line: 6,
+    message: "arch is in solid mode here, which shows one color on all its bulbs",
+  }
+
+  expect show_for(
+    "mode cake solid\ncue a\nset cake #ff0000\nmode cake white\ncue b\ndim cake {percent}%"
+  ) fails source.Mistake {
+    line: 6,
+    message: "cake is in white mode here, which shows one shade of white, such as #404040",
+  }
+}
+
+test "only the colors that a cue ends with have to suit the mode" {
+  lines = each("dim arch 0%", "dim arch 50%\nset arch off", "set arch #ff0000 off\ndim all 0%")
+  expect show_for(stripes_in_solid_mode + lines).contains("\n01 00 00 00 00  // cue b\n")
+}
+
+test "a set that doesn't suit the mode is blamed, and not the dim below it" {
+  expect show_for("cue a\nset cake #ff0000\ndim all 50%") fails source.Mistake { line: 2, .. }
+}
+
+test "a fixture that dimming doesn't change is skipped" {
+  expect show_for(
+    "cue a\nset arch #010001\nset cake #404040\ncue b\ndim all 50%\ncue c\ndim all 100%"
+  ).contains("\n01 01 00 20  // cue b\n01  // cue c\n")
+}
