@@ -30,7 +30,9 @@ data Party { lamps: Lamps, groups: List<Group> }
 // A color, which the sheet gives by its name or in hex.
 data Ink { shade: Shade, is_named: Bool }
 data Paint { target: Target, first: Ink, rest: List<Ink> }
-type Step = cue(List<Paint>) | change(target: Target, mode: Mode)
+type Percent = Int where 0 <= it <= 100
+type Action = set(Paint) | dim(target: Target, percent: Percent)
+type Step = cue(List<Action>) | change(target: Target, mode: Mode)
 
 // A mode, and a color in hex for each bulb, or no colors before the first frame that sets them.
 data State { mode: Mode, colors: List<Text> = [] }
@@ -162,7 +164,7 @@ fn objection(length: Int, mode: Mode, bulbs: Int) -> Text {
 data Sheet {
   lines: List<Text>,
   history: List<List<State>>,
-  mistakes: List<Text> = [],  // One for each lamp that's left with a pattern that it can't show.
+  mistakes: List<Text> = [],  // One for each lamp that's left with colors that it can't show.
 }
 
 // Every cue suits the lamps, except perhaps the step at `careless_at`.
@@ -181,8 +183,8 @@ fn write_sheet(party: Party, steps: [Step], careless_at: Int? = none) -> Sheet {
         sheet.lines.push("mode {name} {mode.name}")
         for at in names[name] { states[at].mode = mode }
       }
-      :cue(paints) =>
-        sheet.add_cue(party, names, paints, edit states, is_careless: careless_at == index)
+      :cue(actions) =>
+        sheet.add_cue(party, names, actions, edit states, is_careless: careless_at == index)
     }
 
     sheet.history.push(states)
@@ -191,36 +193,67 @@ fn write_sheet(party: Party, steps: [Step], careless_at: Int? = none) -> Sheet {
   sheet
 }
 
-// If a lamp can't show the last pattern that the paints give it, a further line overrides that,
-// unless the cue is careless.
+// If a lamp can't show what the actions leave it with, a further line overrides that, unless the
+// cue is careless.
 fn Sheet.add_cue(
   edit self,
   party: Party,
   names: Names,
-  paints: [Paint],
+  actions: [Action],
   edit states: [State],
   is_careless: Bool,
 ) {
   @lines.push("cue next")
-  var patterns = Map<Int, (List<Ink>, Int)>()
-  for paint in paints {
-    name = party.target_name(paint.target)
-    pattern = [paint.first] + paint.rest
-    @add_set(name, pattern)
-    for at in names[name] { patterns[at] = (pattern, @lines.size) }
-  }
 
-  for at, (asked, line) in patterns {
-    bulbs = party.lamps[at].bulbs
-    pattern = showable(asked, states[at].mode, bulbs)
-    if pattern != asked and is_careless {
-      @mistakes.push("cues:{line}: lamp{at} {objection(asked.size, states[at].mode, bulbs)}")
-    } else if pattern != asked {
-      @add_set("lamp{at}", pattern)
+  // For each lamp that's named, its last pattern and that line, or else none and its last dim's.
+  var patterns = Map<Int, (List<Ink>?, Int)>()
+  for action in actions {
+    match action {
+      :set(paint) => {
+        name = party.target_name(paint.target)
+        pattern = [paint.first] + paint.rest
+        @add_set(name, pattern)
+        for at in names[name] {
+          patterns[at] = (pattern, @lines.size)
+          states[at].colors = repeated(pattern, party.lamps[at].bulbs)
+        }
+      }
+      :dim(target, percent) => {
+        name = party.target_name(target)
+        @lines.push("dim {name} {percent}%")
+        for at in names[name] {
+          if patterns.get(at) is not some((some(_), _)) { patterns[at] = (none, @lines.size) }
+          states[at].colors = states[at].colors.map(hex => dimmed(hex, percent))
+        }
+      }
     }
-
-    states[at].colors = List.filled_by(bulbs, bulb => "{pattern[bulb % pattern.size].shade.hex}")
   }
+
+  for at, (last, line) in patterns {
+    bulbs = party.lamps[at].bulbs
+    mode = states[at].mode
+    asked = last else [Ink { shade: :gray, is_named: true }]
+    if asked.size <= bulbs and sending_mode(states[at]) == mode { continue }
+    if is_careless {
+      @mistakes.push("cues:{line}: lamp{at} {objection(asked.size, mode, bulbs)}")
+    } else {
+      pattern = showable(asked, mode, bulbs)
+      @add_set("lamp{at}", pattern)
+      states[at].colors = repeated(pattern, bulbs)
+    }
+  }
+}
+
+fn repeated(pattern: [Ink], bulbs: Int) -> List<Text> {
+  List.filled_by(bulbs, bulb => "{pattern[bulb % pattern.size].shade.hex}")
+}
+
+fn dimmed(hex: Str, percent: Percent) -> Text {
+  levels = codec.from_hex(hex) else panic("a color is hex")
+  codec.hex(levels.map(level => {
+    hundredths = Int(level) * percent
+    u8(hundredths / 100 + if hundredths % 100 >= 50 { 1 } else { 0 })
+  }))
 }
 
 fn Sheet.add_set(edit self, name: Str, pattern: [Ink]) {
@@ -338,17 +371,21 @@ test "a show skips hundreds of fixtures to reach the last" with scenarios {
   }
 
   party = Party { lamps: List.filled(skipped + 1, lamp), groups: [] }
-  check_show(party, [:change(last, :pixels), :cue([stripes])])
+  check_show(party, [:change(last, :pixels), :cue([:set(stripes)])])
+}
+
+test "a cue is refused, at its line, just when a lamp can't show what it's left with" (
+  party: Party,
+  earlier: List<Step>,
+  actions: List<Action>,
+  later: List<Step>,
+) with scenarios {
+  check_refusal(party, earlier + [:cue(actions)] + later, careless_at: earlier.size)
 }
 
 // Where a cue has several mistakes, no rule says which one is named.
-test "a cue is refused, at its line, just when a lamp can't show its last pattern" (
-  party: Party,
-  earlier: List<Step>,
-  paints: List<Paint>,
-  later: List<Step>,
-) with scenarios {
-  sheet = write_sheet(party, earlier + [:cue(paints)] + later, careless_at: earlier.size)
+fn check_refusal(party: Party, steps: [Step], careless_at: Int) {
+  sheet = write_sheet(party, steps, careless_at)
   refusals = sheet.mistakes.map(mistake => CommandResult {
     exit_code: 2,
     stderr: "partylights: {mistake}\n",
@@ -365,19 +402,37 @@ test "a cue is refused, at its line, just when a lamp can't show its last patter
   })
 }
 
+// Drawn sheets seldom dim several colors, or colors that were kept through a mode change.
+test "kept colors are dimmed in any mode that can carry the result, and refused in any other" (
+  party: Party,
+  paint: Paint,
+  mode: Mode,
+  dims: List<(Target, Percent)>,
+) with scenarios {
+  steps: List<Step> = [
+    :change(:all, :pixels),
+    :cue([:set(paint)]),
+    :change(:all, mode),
+    :cue(dims.map(((target, percent)) => Action.dim(target, percent))),
+  ]
+
+  check_show(party, steps)
+  check_refusal(party, steps, careless_at: 3)
+}
+
 // The lamps from `kept` on are replaced, in both the plan and the chain. Each has its position as
 // its serial number, so only orders, bulbs and the chain's length can differ.
 test "a show is previewed on just the chains that are wired as the one it was made for" (
   lamps: Lamps,
   kept: Size,
   others: List<Lamp>,
-  paints: List<Paint>,
+  actions: List<Action>,
 ) with scenarios {
   party = Party { lamps, groups: [] }
   now = Party { ..party, lamps: Lamps.of(lamps.first_items(kept) + others) else lamps }
   before = lamps.map(lamp => (lamp.order, lamp.bulbs))
   after = now.lamps.map(lamp => (lamp.order, lamp.bulbs))
-  with_files(party, write_sheet(party, [:cue(paints)]), () => {
+  with_files(party, write_sheet(party, [:cue(actions)]), () => {
     expect run_command("encode plan reply cues -o show") == CommandResult {}
     write_file("plan", now.plan())
     write_file("reply", now.reply())

@@ -37,6 +37,18 @@ grep -q 'arch  *pixels  set  *#000064 off, repeating$' jumped
 test "$(grep -c 'solid   set  #f4a6c0$' jumped)" = 19999
 test "$(tail -n 20001 jumped | grep -c 'white  now takes 1 byte$')" = 20001
 
+# Each of 100 cues dims every bulb, until rounding holds them at 5 or below.
+awk 'BEGIN {
+  print "cue full\nset all #ffb300\nset arch #ffb300 #000003"
+  for (i = 1; i <= 100; i++) printf "cue %d\ndim all 90%%\n", i
+}' > fade
+"$PROGRAM" encode plan reply fade --only 1 | "$PROGRAM" preview plan reply /dev/stdin > faded
+grep -q 'arch  *pixels  set  *#e6a100 #000003, repeating$' faded
+test "$(grep -c 'solid   set  #e6a100$' faded)" = 20000
+"$PROGRAM" encode plan reply fade --only 100 | "$PROGRAM" preview plan reply /dev/stdin > faded
+grep -q 'arch  *pixels  set  *#050500 #000003, repeating$' faded
+test "$(grep -c 'solid   set  #050500$' faded)" = 20000
+
 # Once the farthest table is replaced, the show is out of date.
 sed 's/00004e20/00004e21/' plan > new_plan
 sed 's/00004e20/00004e21/' reply > new_reply
