@@ -60,7 +60,8 @@ pub fn parse(text: Str, plan: Plan) -> List<Step> {
 
 // The colors that the cue gives each fixture, when `fixtures` is the chain as it finds it.
 pub fn Cue.wanted(self, plan: Plan, fixtures: [Fixture]) -> List<Lights> {
-  require fixtures.size == plan.fixtures.size
+  proved require fixtures.size == plan.fixtures.size
+    and every at, planned in plan.fixtures { fixtures[at].hardware == planned.hardware }
 
   claim if succeeds {
     result.size == plan.fixtures.size and every at, planned in plan.fixtures {
@@ -71,17 +72,50 @@ pub fn Cue.wanted(self, plan: Plan, fixtures: [Fixture]) -> List<Lights> {
   claim succeeds == every at, planned in plan.fixtures { @fits(at, planned.hardware.bulbs) }
 
   var wanted = @colors_set(plan)
-  if @settings.any(setting => setting.action is :dim(_)) { @dim(edit wanted, fixtures) }
+  if @settings.any(setting => setting.action is :dim(_)) {
+    @dim(edit wanted, fixtures)
+  } else {
+    prove every at, planned in plan.fixtures {
+      wanted[at] == @colors_at(at, planned.hardware.bulbs, fixtures[at].lights)
+    } by {
+      undimmed_is_as_set(self, at, planned.hardware.bulbs, fixtures[at].lights)
+    }
+  }
+
   wanted
 }
 
 // The colors from the `set` lines alone. Where several name a fixture, the last wins.
 fn Cue.colors_set(self, plan: Plan) -> List<Lights> {
+  claim if succeeds {
+    result.size == plan.fixtures.size
+      and every at, planned in plan.fixtures { result[at] == @set_at(at, planned.hardware.bulbs) }
+  }
+
+  claim succeeds == every at, planned in plan.fixtures { @fits(at, planned.hardware.bulbs) }
+
   var wanted = List<Lights>.filled(plan.fixtures.size, none)
-  for setting in reverse @settings {
+  for index, setting in reverse @settings {
+    invariant every at, planned in plan.fixtures {
+      if wanted[at] is none {
+        every later in index..@settings.size { not @settings[later].sets(at) }
+      } else {
+        wanted[at] == @set_at(at, planned.hardware.bulbs) and @fits(at, planned.hardware.bulbs)
+      }
+    }
+
     :set(pattern) = setting.action else continue
-    for position in setting.positions {
+    for done, position in setting.positions {
       // Lines are read from the last, so a fixture has its winning colors as soon as it has any.
+      invariant every at, planned in plan.fixtures {
+        if wanted[at] is none {
+          (every later in index + 1..@settings.size { not @settings[later].sets(at) })
+            and every earlier in 0..done { setting.positions[earlier] != at }
+        } else {
+          wanted[at] == @set_at(at, planned.hardware.bulbs) and @fits(at, planned.hardware.bulbs)
+        }
+      }
+
       if wanted[position] is none {
         wanted[position] = colors_for(plan.fixtures[position], pattern, setting.line)
       }
@@ -93,17 +127,28 @@ fn Cue.colors_set(self, plan: Plan) -> List<Lights> {
 
 // Dims each fixture by the `dim` lines below its last `set`. With no `set`, they dim its lights.
 fn Cue.dim(self, edit wanted: [Lights], fixtures: [Fixture]) {
-  // For each fixture, how many of the cue's lines its wanted colors already account for.
-  var counted = List.filled(wanted.size, 0)
-  for index, setting in @settings {
-    if setting.action is :set(_) {
-      for position in setting.positions { counted[position] = index + 1 }
-    }
-  }
+  proved require wanted.size == fixtures.size
+    and every at, one in fixtures { wanted[at] == @set_at(at, one.hardware.bulbs) }
 
+  claim every at, one in fixtures { wanted[at] == @colors_at(at, one.hardware.bulbs, one.lights) }
+
+  // For each fixture, how many of the cue's lines its wanted colors already account for.
+  var counted = @lines_through_last_set(wanted.size)
   for index, setting in @settings {
+    invariant every at in 0..fixtures.size { @has_no_set_from(counted[at], at) }
+    invariant every at, one in fixtures {
+      wanted[at] == @given(max(counted[at], index), at, one.hardware.bulbs, one.lights)
+    }
+
     :dim(percent) = setting.action else continue
-    for position in setting.positions {
+    for done, position in setting.positions {
+      invariant every at in 0..fixtures.size { @has_no_set_from(counted[at], at) }
+      invariant every at, one in fixtures {
+        wanted[at] == @given(max(counted[at], index), at, one.hardware.bulbs, one.lights)
+      }
+
+      invariant every earlier in 0..done { counted[setting.positions[earlier]] > index }
+
       if counted[position] <= index {
         if wanted[position] is none { wanted[position] = fixtures[position].lights }
         dim_bulbs(edit wanted[position], percent)
@@ -113,8 +158,26 @@ fn Cue.dim(self, edit wanted: [Lights], fixtures: [Fixture]) {
   }
 }
 
+// For each fixture, how many lines the cue has through its last `set`, or 0 if it has none.
+fn Cue.lines_through_last_set(self, fixture_count: Size) -> List<Int> {
+  claim result.size == fixture_count and every at, count in result {
+    @has_no_set_from(count, at) and (count == 0 or @settings[count - 1].sets(at))
+  }
+
+  var counts = List.filled(fixture_count, 0)
+  for index, setting in @settings {
+    if setting.action is :set(_) {
+      for position in setting.positions { counts[position] = index + 1 }
+    }
+  }
+
+  counts
+}
+
 // Lights that no line has set so far are left alone.
 fn dim_bulbs(edit lights: Lights, percent: Percent) {
+  claim lights == dimmed(old lights, percent)
+
   if edit lights is some(colors) {
     for edit color in colors { color = color.dimmed(percent) }
   }
@@ -193,6 +256,38 @@ fn Palette.color(self, line: Line, word: Str) -> Color {
   Color { red, green, blue }
 }
 
+// If none of a cue's `dim` lines names a fixture, it gets just the colors of its last `set`.
+pub proof fn undimmed_is_as_set(cue: Cue, position: Int, bulbs: Bulbs, kept: Lights) {
+  require every setting in cue.settings {
+    if setting.action is :dim(_) { not setting.names(position) }
+  }
+
+  claim cue.colors_at(position, bulbs, kept) == cue.set_at(position, bulbs)
+
+  last = cue.settings.find_last_where(setting => setting.sets(position))
+  count = if last is some(index) { index + 1 } else { 0 }
+  other_lines_change_nothing(cue, count, cue.settings.size, position, bulbs, kept)
+}
+
+proof fn other_lines_change_nothing(
+  cue: Cue,
+  start: Int,
+  end: Int,
+  position: Int,
+  bulbs: Bulbs,
+  kept: Lights,
+) {
+  require 0 <= start <= end <= cue.settings.size
+  require every index in start..end { not cue.settings[index].names(position) }
+  decreases end
+
+  claim cue.given(end, position, bulbs, kept) == cue.given(start, position, bulbs, kept)
+
+  if start < end {
+    other_lines_change_nothing(cue, start, end - 1, position, bulbs, kept)
+  }
+}
+
 // The rest of this file says what a cue means, a line at a time.
 
 // What the cue gives each bulb of a fixture that had the lights `kept`, or none if it gives
@@ -204,6 +299,9 @@ pub spec fn Cue.colors_at(self, position: Int, bulbs: Bulbs, kept: Lights) -> Li
 // The same for the cue's first `count` lines.
 spec fn Cue.given(self, count: Int, position: Int, bulbs: Bulbs, kept: Lights) -> Lights {
   decreases count
+  claim if result is some(colors) {
+    colors.size == bulbs or (kept is some(before) and colors.size == before.size)
+  }
 
   if not 0 < count <= @settings.size { return none }
   above = @given(count - 1, position, bulbs, kept)
@@ -211,8 +309,23 @@ spec fn Cue.given(self, count: Int, position: Int, bulbs: Bulbs, kept: Lights) -
   if not setting.names(position) { return above }
   match setting.action {
     :set(pattern) => range_list(0, bulbs).map(bulb => pattern[bulb % pattern.size])
-    :dim(percent) => (try (above else kept)).map(color => color.dimmed(percent))
+    :dim(percent) => dimmed(above else kept, percent)
   }
+}
+
+spec fn dimmed(lights: Lights, percent: Percent) -> Lights {
+  (try lights).map(color => color.dimmed(percent))
+}
+
+// What the fixture's last `set` line gives it, if it has one.
+spec fn Cue.set_at(self, position: Int, bulbs: Bulbs) -> Lights {
+  pattern = try @pattern_at(position)
+  range_list(0, bulbs).map(bulb => pattern[bulb % pattern.size])
+}
+
+spec fn Cue.has_no_set_from(self, start: Int, position: Int) -> Bool {
+  0 <= start <= @settings.size
+    and every later in start..@settings.size { not @settings[later].sets(position) }
 }
 
 spec fn Setting.names(self, position: Int) -> Bool {

@@ -7,11 +7,20 @@ pub const off = Color { red: 0, green: 0, blue: 0 }
 pub type Percent = Int where 0 <= it <= 100
 
 pub fn Color.dimmed(self, percent: Percent) -> Color {
+  claim is_nearest(result.red, @red, percent)
+    and is_nearest(result.green, @green, percent)
+    and is_nearest(result.blue, @blue, percent)
+
   Color { red: share(@red, percent), green: share(@green, percent), blue: share(@blue, percent) }
 }
 
 // This rounds to the nearest whole number, with halves going up.
 fn share(level: u8, percent: Percent) -> u8 { u8((Int(level) * percent + 50) / 100) }
+
+// Whether `rounded` is at most a half above the exact product, and less than a half below it.
+spec fn is_nearest(rounded: Int, level: Int, percent: Int) -> Bool {
+  -50 < 100 * rounded - level * percent <= 50
+}
 
 // The order in which a fixture's bulbs expect a color's three bytes.
 pub table Order | code: u8 {
