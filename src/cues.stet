@@ -256,6 +256,17 @@ fn Palette.color(self, line: Line, word: Str) -> Color {
   Color { red, green, blue }
 }
 
+// A `dim` line makes no bulb brighter, leaves a fixture that hasn't been set alone, and changes
+// none outside its target.
+pub proof fn dim_only_darkens_its_target(cue: Cue, index: Int, position: Int, one: Fixture) {
+  require 0 <= index < cue.settings.size, cue.settings[index].action is :dim(_)
+
+  spec before = cue.given(index, position, one.hardware.bulbs, one.lights) else one.lights
+  spec after = cue.given(index + 1, position, one.hardware.bulbs, one.lights) else one.lights
+  claim is_no_brighter(after, before)
+  claim if not cue.settings[index].names(position) { after == before }
+}
+
 // If none of a cue's `dim` lines names a fixture, it gets just the colors of its last `set`.
 pub proof fn undimmed_is_as_set(cue: Cue, position: Int, bulbs: Bulbs, kept: Lights) {
   require every setting in cue.settings {
@@ -315,6 +326,13 @@ spec fn Cue.given(self, count: Int, position: Int, bulbs: Bulbs, kept: Lights) -
 
 spec fn dimmed(lights: Lights, percent: Percent) -> Lights {
   (try lights).map(color => color.dimmed(percent))
+}
+
+spec fn is_no_brighter(after: Lights, before: Lights) -> Bool {
+  was = before else return after is none
+  after is some(colors) and colors.size == was.size and every bulb, color in colors {
+    color.red <= was[bulb].red and color.green <= was[bulb].green and color.blue <= was[bulb].blue
+  }
 }
 
 // What the fixture's last `set` line gives it, if it has one.
