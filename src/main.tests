@@ -470,6 +470,53 @@ test "a show with no records is previewed unchecked" with scenarios {
   })
 }
 
+const blackout = "cue blackout\nset all off\n"
+
+fn not_a_show(name: Str) -> CommandResult {
+  stopped(2, "{name} isn't a show, so it wasn't replaced")
+}
+
+test "-o doesn't replace another cue sheet, or an older reply" with scenarios {
+  (name, contents) = each(
+    (
+      "cues",
+      "// made for: Sofía\ncue guests arrive\nset all #f4a6c0\ncue toast\nset table3 #ffb300\n",
+    ),
+    ("hall.hex", "03\n02 01 0002 00a15c01\n04 01 0004 00c30023\n02 01 0004 00c30022\nff\n"),
+  )
+
+  with_small_show(() => {
+    write_file("blackout", blackout)
+    write_file(name, contents)
+    expect run_command("encode plan reply blackout -o {name}") == not_a_show(name)
+    expect read_file(name) == contents
+    expect run_command("encode plan reply cues") == CommandResult { stdout: small_show }
+  })
+}
+
+test "-o replaces a show that's cut off, and was made for another chain" with scenarios {
+  with_small_show(() => {
+    write_file("blackout", blackout)
+    write_file("show", small_show.cut_text(" 00 a6 f4 c0 00 c0").0)
+    swap_tables()
+    expect run_command("encode plan reply blackout -o show") == CommandResult {}
+    expect run_command("preview plan reply show") == CommandResult {
+      stdout: """
+        Setup on line 2: opening modes
+          arch    solid  now takes 3 bytes
+          table3  solid  now takes 3 bytes
+          table2  solid  now takes 3 bytes
+
+        Frame on line 3: cue blackout
+          arch    solid  set  off
+          table3  solid  set  off
+          table2  solid  set  off
+
+        """,
+    }
+  })
+}
+
 // The tests from here on choose cues, and add a cake to that chain.
 const party_cues = """
   cue guests arrive

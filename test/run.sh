@@ -40,6 +40,13 @@ ln -s cues link
 expect_exit 2 "$PROGRAM" encode "$example/plan.txt" "$example/reply.hex" cues -o link
 cmp cues "$example/cues.txt"
 
+# A sheet that's piped in isn't known to be an input, but it isn't a show either.
+for name in cues link; do
+  cat cues | expect_exit 2 "$PROGRAM" encode "$example/plan.txt" "$example/reply.hex" /dev/stdin -o $name
+  expect_text err "$name isn't a show"
+  cmp cues "$example/cues.txt"
+done
+
 # No command prints into one of its inputs, whether the shell appends to it or writes over its start.
 cp "$example/plan.txt" plan
 cp "$example/reply.hex" reply
