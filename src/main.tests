@@ -1,6 +1,8 @@
 // These tests run the real main on a simulated machine, which starts with the files in example/.
+import file_details
 import server/scenarios {
-  CommandResult, check_all_or_nothing, read_file, run_command, start_command, write_file,
+  CommandResult, check_all_or_nothing, main_host, read_file, read_file_bytes, run_command,
+  start_command, write_file,
 }
 
 const example_cues: Str = embed "../example/cues.txt"
@@ -514,6 +516,68 @@ test "-o replaces a show that's cut off, and was made for another chain" with sc
 
         """,
     }
+  })
+}
+
+// How a file can begin. CHAIN stands for a list of fixtures.
+table Opening       | text: Str                      | is_show: Bool {
+  record            | "// made for: CHAIN"           | true
+  respaced_record   | "\t//made\u{a0}for:  CHAIN "   | true
+  marked_record     | "\u{feff}// made for: CHAIN"   | true
+  blank_line        | ""                             | false
+  blank_line_above  | "\n// made for: CHAIN"         | false
+  comment_above     | "// Sofía\n// made for: CHAIN" | false
+  message_beside    | "01 // made for: CHAIN"        | false
+  no_slashes        | "made for: CHAIN"              | false
+  one_slash         | "/ // made for: CHAIN"         | false
+  capitals          | "// Made for: CHAIN"           | false
+  no_chain          | "// made for:"                 | false
+  more_words        | "// made for: CHAIN and Sofía" | false
+  control_character | "// made for:\u{c}CHAIN"       | false
+  other_record      | "// end of show: 0 messages"   | false
+  handwritten       | "01 02 00 00 ff b3"            | false
+  sheet             | "cue toast"                    | false
+}
+
+test "-o replaces a file just if its first line is a made for: record" (
+  nearest: Hardware,
+  others: List<Hardware>,
+  has_crlf: Bool,
+  rest: List<u8>?,
+) with scenarios {
+  wiring = ([nearest] + others).map(one => "{one.serial.hex(8)} {one.order.name} {one.bulbs}")
+  ending = if has_crlf { "\r\n" } else { "\n" }
+  with_small_show(() => {
+    for opening in Opening.all {
+      var older = opening.text.replace("CHAIN", wiring.join(", ")).into_bytes()
+      if rest is some(bytes) { older.append(concat([ending, bytes])) }
+      expect_replaced(older, opening.is_show or older.is_empty())
+    }
+  })
+}
+
+test "-o doesn't replace a file whose first line isn't UTF-8" (rest: List<u8>) with scenarios {
+  start = each("", "// made for: 00a15c01 grb 2")
+  with_small_show(() => expect_replaced(concat([start, [0xff], rest]), false))
+}
+
+fn expect_replaced(older: [u8], is_replaced: Bool) {
+  write_file("older", older)
+  outcome = run_command("encode plan reply cues -o older")
+  if is_replaced {
+    expect outcome == CommandResult {} and read_file("older") == small_show
+  } else {
+    expect outcome == not_a_show("older") and read_file_bytes("older") == older
+  }
+}
+
+test "-o doesn't replace a file that it can't read, even if that's a show" with scenarios {
+  with_small_show(() => {
+    main_host().edit_disk((edit disk) => {
+      with Fs, Disk, FileInfo, FileControl = edit disk { file_details.chmod("show", 0o200) }
+    })
+
+    expect run_command("encode plan reply cues -o show") == not_a_show("show")
   })
 }
 
