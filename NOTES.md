@@ -30,6 +30,7 @@
 13. A `dim` line never makes any bulb's red, green or blue larger.
 14. A `dim` line changes no fixture outside its target.
 15. A sheet with no `dim` line gets the same show as before there was `dim`.
+16. `-o` never replaces a file unless it's empty or begins as a show does.
 
 ## Other rules
 The owner has decided these five:
@@ -65,6 +66,10 @@ The rest:
 - A damaged reply is a wrong input (exit code 2), and not a mismatch.
 - If `encode` fails, an older show at `-o` is left as it was. If it's killed, a hidden file whose name
   ends in `.saving~` may stay beside it until the next save.
+- The file at `-o` is looked at once, just before the save, so one that another program puts there
+  during the save is replaced. Its record may follow a byte-order mark, but not a blank line.
+- `-o` prints to `/dev/stdout`, `/dev/stderr`, `/dev/fd/1` and `/dev/fd/2` wherever the shell has sent
+  them, so `-o /dev/stdout >> log` adds to a log. Any other link is judged by the file that it leads to.
 - An input that the output is redirected to is refused (exit code 2). After `>> cues` the file is
   unharmed, but `> cues` has the shell empty it before the program starts.
 - `preview` starts from the modes in the reply. It stops at the first message that's cut short or

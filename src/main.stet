@@ -80,7 +80,39 @@ claim before preview.Player.play(_, _) {
 }
 
 // A file is only ever written by that one call, which saves all of it or none.
-claim never uses files except [io.read_text, io.stat, io.is_same_file, io.save_or_print]
+claim never uses files except [
+  io.read_text,
+  io.reader,
+  io.Reader.fill,
+  io.Reader.read_line,
+  io.stat,
+  io.is_same_file,
+  io.save_or_print,
+]
+
+// A reader is only opened on the file at `-o`, so the claims on `io.read_text` cover every input.
+claim before io.reader(path) {
+  any cli.read<Options>(_, _, _, _, _) returned options {
+    options.command is :encode(_, _, _, given)
+      and given.out is some(target)
+      and target.path() == path
+  }
+}
+
+// A regular file is only replaced if it was found to be empty, or to begin as a show does.
+claim before io.save_or_print(out, _) {
+  if out is some(target) and not is_standard_stream(target) {
+    (any io.stat(asked) returned found {
+      asked == target and (found?.kind != :file or found?.size == 0)
+    })
+      or (last io.reader(target) returned _
+        and last io.Reader.read_line returned some(line)
+        and records.is_made_for(line))
+  }
+}
+
+// The line that's judged is the file's first.
+claim before io.Reader.read_line(_, _) { not io.Reader.read_line called }
 
 // Each file that was read has been found not to be the one that's written.
 claim before io.save_or_print(out, _) {
@@ -141,12 +173,41 @@ fn encode(plan_file: cli.File, reply: cli.File, sheet: cli.File, options: Encode
           fail Stop { exit_code: bad_input, message: "{target.text()} is one of the inputs" }
         }
       }
+
+      if not may_write(target.path()) {
+        fail Stop {
+          exit_code: bad_input,
+          message: "{target.text()} isn't a show, so it wasn't replaced",
+        }
+      }
     }
 
     io.save_or_print(out?.path(), add => add(show.to_text(matched, messages)))
   } catch io.Error(e) {
     fail Stop { exit_code: output_lost, message: "couldn't write the messages: {e.unquoted()}" }
   }
+}
+
+// Whether a show can go here without replacing anything but another show.
+fn may_write(target: Path) -> Bool {
+  if is_standard_stream(target) { return true }
+  found = io.stat(target) else return true
+  found.kind != :file or found.size == 0 or (begins_as_show(target) catch _ { false })
+}
+
+// These are printed to and never replaced, even if the shell has redirected them to a file.
+fn is_standard_stream(path: Path) -> Bool {
+  path.display() is "/dev/stdout" | "/dev/stderr" | "/dev/fd/1" | "/dev/fd/2"
+}
+
+fn begins_as_show(path: Path) -> Bool {
+  var reader = io.reader(path)
+
+  // Its start is looked at first, since a file such as a disk image may be one enormous line.
+  _ = reader.fill(1)
+  source.may_begin_with_comment(reader.buffered())
+    and reader.read_line() is some(line)
+    and records.is_made_for(line)
 }
 
 fn load_rig(plan_file: cli.File, reply: cli.File) -> Rig {

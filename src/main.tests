@@ -1,8 +1,8 @@
 // These tests run the real main on a simulated machine, which starts with the files in example/.
 import file_details
 import server/scenarios {
-  CommandResult, check_all_or_nothing, main_host, read_file, read_file_bytes, run_command,
-  start_command, write_file,
+  CommandResult, check_all_or_nothing, check_concurrent, main_host, read_file, read_file_bytes,
+  run_command, start_command, write_file,
 }
 
 const example_cues: Str = embed "../example/cues.txt"
@@ -21,6 +21,8 @@ fn with_example(scene: fn()) {
 fn stopped(exit_code: u8, message: Str) -> CommandResult {
   CommandResult { exit_code: Int(exit_code), stderr: "partylights: {message}\n" }
 }
+
+const older_show = "// made for: 00000001 rgb 1\n01\n// end of show: 1 message\n"
 
 fn unplug_table2() {
   write_file("reply", example_reply.replace("02 01 00 04 00 c3 00 22\n", ""))
@@ -111,25 +113,25 @@ test "every command notices a fixture that's added or missing at the far end" wi
 
 test "a mistake in the last cue writes none of them" with scenarios {
   with_example(() => {
-    write_file("show", "the old show")
+    write_file("show", older_show)
     write_file("bad", "cue a\nset all off\ncue b\nset arch off #ffffff")
     refusal =
       stopped(2, "bad:4: arch is in solid mode here, which shows one color on all its bulbs")
     expect run_command("encode plan reply bad") == refusal
     expect run_command("encode plan reply bad -o show") == refusal
-    expect read_file("show") == "the old show"
+    expect read_file("show") == older_show
   })
 }
 
 test "a sheet with no cues is refused, and the older show stays" with scenarios {
   sheet = each("", "// cue toast\n", "color gold #ffb300\nmode arch pixels\n")
   with_example(() => {
-    write_file("show", "the old show")
+    write_file("show", older_show)
     write_file("cues", sheet)
     refusal = stopped(2, "cues: the sheet has no cues")
     expect run_command("encode plan reply cues") == refusal
     expect run_command("encode plan reply cues -o show") == refusal
-    expect read_file("show") == "the old show"
+    expect read_file("show") == older_show
   })
 }
 
@@ -163,7 +165,7 @@ test "a show that can't be saved is reported" with scenarios {
 
 test "whatever fails, the saved show is the old one or the new one" with scenarios {
   with_example(() => {
-    write_file("show", "the old show")
+    write_file("show", older_show)
     check_all_or_nothing("encode plan reply cues -o show")
   })
 }
@@ -581,6 +583,38 @@ test "-o doesn't replace a file that it can't read, even if that's a show" with 
   })
 }
 
+test "-o replaces an empty file, and a show whose first line takes several reads" with scenarios {
+  with_small_show(() => {
+    expect_replaced("", true)
+    expect_replaced("\u{3000}".repeat(3000) + small_show, true)
+    expect_replaced("// made for: {"00000001 rgb 1, ".repeat(600)}00000002 rgb 1\n", true)
+    expect_replaced("// made for: {"00000001 rgb 1, ".repeat(600)}00000002 rgb\n", false)
+  })
+}
+
+test "every other refusal comes before that of a file that isn't a show" with scenarios {
+  with_example(() => {
+    write_file("notes", "Order the cake.")
+    command = "encode plan reply cues -o notes"
+    expect run_command("{command} --only lunch")
+      == stopped(2, "cues: there's no cue called 'lunch'")
+    write_file("cues", "")
+    expect run_command(command) == stopped(2, "cues: the sheet has no cues")
+    unplug_table2()
+    expect run_command(command) == stopped(1, table2_is_missing)
+  })
+}
+
+test "two runs can replace one show at the same time" with scenarios {
+  with_small_show(() => {
+    write_file("blackout", blackout)
+    check_concurrent(
+      "encode plan reply blackout -o show",
+      "encode plan reply cues --only toast -o show",
+    )
+  })
+}
+
 // The tests from here on choose cues, and add a cake to that chain.
 const party_cues = """
   cue guests arrive
@@ -638,10 +672,10 @@ fn expect_messages(options: Str, messages: Str) {
 }
 
 fn expect_refusal(options: Str, refusal: CommandResult) {
-  write_file("show", "the old show")
+  write_file("show", older_show)
   expect run_command("encode plan reply cues {options}") == refusal
   expect run_command("encode plan reply cues {options} -o show") == refusal
-  expect read_file("show") == "the old show"
+  expect read_file("show") == older_show
 }
 
 test "--to leaves out everything below its cue, even a mode line" with scenarios {

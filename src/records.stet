@@ -41,6 +41,13 @@ pub fn parse(text: Str) -> Show {
   Show { made_for: wiring, messages: lines }
 }
 
+// Whether this line of a file is a well-formed first record, for any chain.
+pub fn is_made_for(line: [u8]) -> Bool {
+  text = line.utf8() else return false
+  lines = source.lines_and_comments(text) catch _ { return false }
+  lines is [only] and entry(only) is some(:made_for(_))
+}
+
 // Returns the chain that the show was made for, or none if it has no records.
 fn check(entries: [Entry]) -> List<Hardware>? {
   claim succeeds == (has_no_records(entries) or is_whole(entries))

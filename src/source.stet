@@ -8,6 +8,8 @@ pub data Mistake { line: Int?, message: Text }
 
 pub data Line { number: Int, words: List<Str>, comment: Str }
 
+const byte_order_mark = "\u{feff}"
+
 // Returns the lines that have any words.
 pub fn lines(text: Str) -> List<Line> {
   var found = lines_and_comments(text)
@@ -18,7 +20,7 @@ pub fn lines(text: Str) -> List<Line> {
 // Also returns those that have only a comment.
 pub fn lines_and_comments(text: Str) -> List<Line> {
   var found = List<Line>()
-  for index, whole in text.trim_prefix("\u{feff}").lines() {
+  for index, whole in text.trim_prefix(byte_order_mark).lines() {
     (code, comment) = whole.cut_text("//")
     line = Line {
       number: index + 1,
@@ -37,6 +39,12 @@ pub fn lines_and_comments(text: Str) -> List<Line> {
   }
 
   found
+}
+
+// False if a file's first bytes show that it begins with a word, however few of them there are.
+pub fn may_begin_with_comment(start: [u8]) -> Bool {
+  margin = start.cut('/').0.trim_partial_char().utf8() else return false
+  unicode.trim(margin.trim_prefix(byte_order_mark)).is_empty()
 }
 
 pub fn Line.mistake(self, message: Str) -> Mistake { Mistake { line: @number, message } }

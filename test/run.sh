@@ -47,6 +47,26 @@ for name in cues link; do
   cmp cues "$example/cues.txt"
 done
 
+# A show is replaced through a link, which stays one.
+cp show older
+ln -s older latest
+"$PROGRAM" encode "$example/plan.txt" "$example/reply.hex" cues --only cake -o latest
+expect_text older '// modes for cue cake'
+test -L latest
+
+# A pipe, a device or a standard stream isn't replaced, so it needn't hold a show.
+mkfifo pipe
+timeout 60 cat pipe > piped &
+"$PROGRAM" encode "$example/plan.txt" "$example/reply.hex" cues -o pipe
+wait
+cmp piped show
+"$PROGRAM" encode "$example/plan.txt" "$example/reply.hex" cues -o /dev/null
+for stream in '/dev/stdout >>' '/dev/fd/1 >>' '/dev/stderr 2>>' '/dev/fd/2 2>>'; do
+  echo 'a log' > log
+  sh -c "\"\$PROGRAM\" encode \"\$1/plan.txt\" \"\$1/reply.hex\" cues -o $stream log" sh "$example"
+  echo 'a log' | cat - show | cmp - log
+done
+
 # No command prints into one of its inputs, whether the shell appends to it or writes over its start.
 cp "$example/plan.txt" plan
 cp "$example/reply.hex" reply
