@@ -816,6 +816,34 @@ test "--only can't be given with --from or --to" with scenarios {
   })
 }
 
+fn given_twice(option: Str) -> CommandResult { stopped(2, "{option} was given twice (see --help)") }
+
+test "an option that chooses a cue can't be given twice, even for the same cue" with scenarios {
+  option = each("--from", "--to", "--only")
+  first = each("@1", "toast")
+  with_party(party_cues, () => {
+    expect_refusal("{option} {first} {option} toast", given_twice(option))
+    expect_refusal("{option}={first} {option}=toast", given_twice(option))
+  })
+}
+
+test "-o can't be given twice, by either of its names" with scenarios {
+  first = each("-o", "--out")
+  second = each("-o", "--out")
+  other = each("new", "newer")
+  with_example(() => {
+    expect run_command("encode {first} new plan reply cues {second} {other}")
+      == given_twice("--out")
+    expect read_file("new") is none and read_file("newer") is none
+  })
+}
+
+test "--hops can't be given twice" with scenarios {
+  with_small_show(() => {
+    expect run_command("preview plan reply show --hops --hops") == given_twice("--hops")
+  })
+}
+
 // The tests from here on dim the lights. Both of the members of `tables` hold table3.
 fn with_groups(sheet: Str, scene: fn()) {
   with_party(sheet, () => {
