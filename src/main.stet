@@ -135,13 +135,26 @@ const bad_input: u8 = 2
 const output_lost: u8 = 3
 
 fn main() -> u8 {
-  options = cli.read<Options>("partylights") catch e { return cli.report(e) }
-  run(options.command) catch stop {
+  command = read_command() catch e { return cli.report(e) }
+  run(command) catch stop {
     io.print_error("partylights: {stop.message}")
     return stop.exit_code
   }
 
   0
+}
+
+fn read_command() -> Command {
+  options = cli.read<Options>("partylights", reject_repeats: true)
+
+  // That only rejects a repeat of an option that takes a value, so the one flag is counted here.
+  words = Env.args()
+  options_end = words.find_where(word => word == "--") else words.size
+  if words[..options_end].count(word => word == "--hops") > 1 {
+    fail cli.invalid("partylights", "--hops was given twice")
+  }
+
+  options.command
 }
 
 fn run(command: Command) {

@@ -841,6 +841,12 @@ test "-o can't be given twice, by either of its names" with scenarios {
 test "--hops can't be given twice" with scenarios {
   with_small_show(() => {
     expect run_command("preview plan reply show --hops --hops") == given_twice("--hops")
+    expect run_command("preview --hops plan --hops -- reply show") == given_twice("--hops")
+
+    // After `--`, it's the name of a file.
+    write_file("--hops", small_show)
+    expect run_command("preview --hops -- plan reply --hops")
+      == run_command("preview plan reply show --hops")
   })
 }
 
