@@ -81,6 +81,17 @@ for command in 'encode plan reply cues' 'preview plan reply show' 'check plan re
   done
 done
 
+# Runs the program with these arguments and redirections, and checks that the file stays as it was.
+expect_unharmed() {
+  cp "$1" before
+  expect_exit "$2" sh -c "\"\$PROGRAM\" $3"
+  cmp before "$1" || { echo "$3: changed $1"; exit 1; }
+}
+
+# Nor does an error land in an input, even one that hasn't been read yet.
+expect_unharmed cues 2 'encode plan reply cues >> cues 2>&1'
+expect_unharmed cues 1 'encode plan unplugged cues >> cues 2>&1'
+
 # Here the shell empties the sheet before the program starts, which mustn't pass for a success.
 expect_exit 2 sh -c '"$PROGRAM" encode plan reply cues > link'
 expect_text err 'cues is both an input and the output'
