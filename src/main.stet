@@ -46,6 +46,15 @@ Encode is cli.Cli {
 
 Preview is cli.Cli
 
+fn Command.inputs(self) -> List<cli.File> {
+  match self {
+    :list(reply) => [reply]
+    :check(plan_file, reply) => [plan_file, reply]
+    :encode(plan_file, reply, sheet, _) => [plan_file, reply, sheet]
+    :preview(plan_file, reply, messages, _) => [plan_file, reply, messages]
+  }
+}
+
 // No cue is encoded or saved unless the chain has been found to match the plan.
 claim before show.encode(_, _) { rig.verify returned _ }
 claim before io.save_or_print(_, _) { show.encode returned _ }
@@ -126,6 +135,28 @@ claim before io.read_text(input, _) {
   io.is_same_file(input, standard_output()) returned false
     or any io.stat(asked) returned found { asked == input and found?.kind != :file }
 }
+
+// Before an error or a warning is printed, the system is asked about every input, read or not. It
+// has said that this isn't a regular file that standard error goes to, or else it couldn't say.
+claim before io.print_error(_) {
+  any read_command returned command {
+    every input in command.inputs() {
+      io.is_same_file(input.path(), standard_error()) returned false
+        or (any io.stat(asked) returned found { asked == input.path() and found?.kind != :file })
+        or io.stat(input.path()) failed _
+        or io.is_same_file(input.path(), standard_error()) failed _
+    }
+  }
+}
+
+// That list of inputs has every file that's read.
+claim before io.read_text(path, _) {
+  any read_command returned command { command.inputs().any(input => input.path() == path) }
+}
+
+// Nothing else reports on standard error, unless the command line itself is refused.
+claim never uses Log except [io.print_error, cli.report]
+claim before cli.report(_) { read_command failed _ }
 
 // The reason that a run stops.
 data Stop { exit_code: u8, message: Text }
@@ -291,6 +322,7 @@ fn read_text(file: cli.File) -> Text {
 }
 
 fn standard_output() -> Path { "/dev/stdout" }
+fn standard_error() -> Path { "/dev/stderr" }
 
 fn mistake_in(file: cli.File, mistake: source.Mistake) -> Stop {
   place = if mistake.line is some(line) { "{file.text()}:{line}" } else { "{file.text()}" }

@@ -92,6 +92,42 @@ expect_unharmed() {
 expect_unharmed cues 2 'encode plan reply cues >> cues 2>&1'
 expect_unharmed cues 1 'encode plan unplugged cues >> cues 2>&1'
 
+# That goes for each input of each command, by any name, whichever input is at fault.
+echo nonsense > wrong
+ln -s loop loop
+while read -r exit_code command; do
+  for input in ${command#* }; do
+    [ -f "$input" ] || continue
+    ln -f "$input" hard
+    ln -sf "$input" soft
+    for redirection in "2>> $input" '2>> hard' '2<> soft'; do
+      expect_unharmed "$input" "$exit_code" "$command $redirection"
+    done
+  done
+
+  # Any other file still gets the error.
+  expect_exit "$exit_code" "$PROGRAM" $command
+  expect_text err 'partylights: '
+done <<CASES
+2 list wrong
+1 check plan unplugged
+2 check missing reply
+2 check loop reply
+2 encode wrong reply cues
+1 encode plan unplugged cues
+2 encode plan reply wrong
+2 encode plan reply cues --only lunch
+2 encode plan reply cues --out=wrong
+3 encode plan reply cues --out=nowhere/show
+2 preview plan wrong show
+1 preview plan unplugged show
+2 preview plan reply wrong
+CASES
+
+expect_unharmed cues 1 'encode plan unplugged link 2>> cues'
+expect_unharmed cues 1 'encode plan unplugged /dev/stdin < cues 2>> cues'
+expect_unharmed cues 2 'encode plan reply cues -o /dev/stderr 2>> cues'
+
 # Here the shell empties the sheet before the program starts, which mustn't pass for a success.
 expect_exit 2 sh -c '"$PROGRAM" encode plan reply cues > link'
 expect_text err 'cues is both an input and the output'
@@ -113,6 +149,7 @@ expect_exit 2 "$PROGRAM" encode "$example/plan.txt"
 if [ -c /dev/full ]; then
   expect_exit 3 sh -c '"$PROGRAM" list "$1" > /dev/full' sh "$example/reply.hex"
   expect_text err 'the output is incomplete'
+  expect_unharmed reply 3 'list reply > /dev/full 2>> reply'
 fi
 
 expect_exit 0 "$PROGRAM" --help
