@@ -31,6 +31,7 @@
 14. A `dim` line changes no fixture outside its target.
 15. A sheet with no `dim` line gets the same show as before there was `dim`.
 16. `-o` never replaces a file unless it's empty or begins as a show does.
+17. No run whose command line is accepted adds anything to one of its inputs, not even an error.
 
 ## Other rules
 The owner has decided these five:
@@ -72,6 +73,8 @@ The rest:
   them, so `-o /dev/stdout >> log` adds to a log. Any other link is judged by the file that it leads to.
 - An input that the output is redirected to is refused (exit code 2). After `>> cues` the file is
   unharmed, but `> cues` has the shell empty it before the program starts.
+- A file that's piped in, as by `cat cues |`, or whose name can't be looked up, isn't known to be an
+  input, so nothing keeps the output or an error from being redirected to it.
 - `preview` starts from the modes in the reply. It stops at the first message that's cut short or
   runs past the last fixture, after printing those before it.
 - A terminal draws a fixture's first 24 bulbs, and `--hops` prints the first 9 bytes of each part.

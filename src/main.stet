@@ -136,17 +136,9 @@ claim before io.read_text(input, _) {
     or any io.stat(asked) returned found { asked == input and found?.kind != :file }
 }
 
-// Before an error or a warning is printed, the system is asked about every input, read or not. It
-// has said that this isn't a regular file that standard error goes to, or else it couldn't say.
-claim before io.print_error(_) {
-  any read_command returned command {
-    every input in command.inputs() {
-      io.is_same_file(input.path(), standard_error()) returned false
-        or (any io.stat(asked) returned found { asked == input.path() and found?.kind != :file })
-        or io.stat(input.path()) failed _
-        or io.is_same_file(input.path(), standard_error()) failed _
-    }
-  }
+// An error or a warning is kept out of all the command's inputs, whether or not they've been read.
+claim before report(inputs, _) {
+  any read_command returned command { identical(inputs, command.inputs()[..]) }
 }
 
 // That list of inputs has every file that's read.
@@ -155,7 +147,7 @@ claim before io.read_text(path, _) {
 }
 
 // Nothing else reports on standard error, unless the command line itself is refused.
-claim never uses Log except [io.print_error, cli.report]
+claim never uses Log except [report, cli.report]
 claim before cli.report(_) { read_command failed _ }
 
 // The reason that a run stops.
@@ -168,7 +160,7 @@ const output_lost: u8 = 3
 fn main() -> u8 {
   command = read_command() catch e { return cli.report(e) }
   run(command) catch stop {
-    io.print_error("partylights: {stop.message}")
+    report(command.inputs(), stop.message)
     return stop.exit_code
   }
 
@@ -311,7 +303,7 @@ fn load<T: Owned>(file: cli.File, use: fn(Str) -> T fails source.Mistake) -> T {
 fn read_text(file: cli.File) -> Text {
   path = file.path()
   {
-    if io.stat(path)?.kind == :file and io.is_same_file(path, standard_output()) {
+    if is_redirected_to(standard_output(), path) {
       fail Stop { exit_code: bad_input, message: "{file.text()} is both an input and the output" }
     }
 
@@ -319,6 +311,34 @@ fn read_text(file: cli.File) -> Text {
   } catch io.Error(e) {
     fail Stop { exit_code: bad_input, message: e.unquoted() }
   }
+}
+
+// Prints an error or a warning, unless the shell has redirected those to one of the inputs.
+fn report(inputs: [cli.File], message: Str) {
+  // The system has said of each that it's not a regular file that errors go to, or couldn't say.
+  claim before io.print_error(_) {
+    every input in inputs {
+      is_redirected_to(standard_error(), input.path()) returned false
+        or is_redirected_to(standard_error(), input.path()) failed _
+    }
+  }
+
+  for input in inputs {
+    // A name that can't be looked up may be just what there is to report.
+    if (is_redirected_to(standard_error(), input.path()) catch _ { false }) { return }
+  }
+
+  io.print_error("partylights: {message}")
+}
+
+// Only a regular file counts, since something like a terminal can be both read and printed to.
+fn is_redirected_to(stream: Path, file: Path) -> Bool {
+  claim if succeeds and not result {
+    io.is_same_file(file, stream) returned false
+      or any io.stat(asked) returned found { asked == file and found?.kind != :file }
+  }
+
+  io.stat(file)?.kind == :file and io.is_same_file(file, stream)
 }
 
 fn standard_output() -> Path { "/dev/stdout" }
