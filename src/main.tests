@@ -418,6 +418,14 @@ test "damage is reported before a show's chain is compared" with scenarios {
   })
 }
 
+test "a show in capitals is damaged, and so doesn't pass on another chain" with scenarios {
+  with_small_show(() => {
+    write_file("show", small_show.upper_ascii())
+    swap_tables()
+    expect run_command("preview plan reply show") == damaged("the record on line 1 can't be read")
+  })
+}
+
 test "other names and modes don't put a show out of date" with scenarios {
   with_small_show(() => {
     renamed = small_plan.replace("table2", "abuela").replace("table3", "primos")
