@@ -97,6 +97,27 @@ test "a malformed last record is refused" {
     == "the record on line 4 can't be read"
 }
 
+// Capitalizes the characters at these positions, which count on around the line.
+fn with_capitals(line: Str, positions: [u8]) -> Text {
+  var chars: List<Text> = line.char_list().map(char => "{char}")
+  for position in positions {
+    at = Int(position) % chars.size
+    chars[at] = chars[at].upper_ascii()
+  }
+
+  chars.join("")
+}
+
+test "a record with capitals anywhere is still found, and is refused" (positions: List<u8>) {
+  record = each(first, last, "// end of show: 1 message").replace(" ", each(" ", "\u{a0}"))
+  changed = with_capitals(record, positions)
+  if changed != record {
+    expect complaint([changed, "01", "02"]) == "the record on line 1 can't be read"
+    expect complaint([first, "01", changed, "02", last]) == "the record on line 3 can't be read"
+    expect complaint([first, "01 {changed}", "02", last]) == "accepted"
+  }
+}
+
 test "the records read back as they were written" (
   nearest: Hardware,
   others: List<Hardware>,
