@@ -45,7 +45,8 @@ The rest:
 - A sheet with no `cue` line is refused, after any mismatch or mistake on a line. A cue with no `set`
   lines counts as a cue.
 - A record is well formed if it's spelled as `encode` would write it, so not with capitals or extra
-  zeros. Only its spaces may differ, and a count of one may read `1 message` or `1 messages`.
+  zeros. A space between its words may be of any kind and length, but can't be added or left out. A
+  count of one may read `1 message` or `1 messages`.
 - A `made for:` record below the `end of show:` one is damage, even with no messages between them.
 - A show that's cut off before the colon of `made for:`, or inside a character, is refused (exit code
   2) for what's left of it, such as having no messages or not being UTF-8.

@@ -83,11 +83,12 @@ fn damaged(reason: Str) -> source.Mistake {
 fn entry(line: Line) -> Entry? {
   if not line.words.is_empty() { return :message }
 
-  // A record mustn't pass for a plain comment because it was pasted with no-break spaces.
+  // A record mustn't pass for a plain comment because of capitals or no-break spaces.
   comment = unicode.words(line.comment).join(" ")
-  if comment.starts_with(made_for_label) {
+  lowered = comment.lower_ascii()
+  if lowered.starts_with(made_for_label) {
     :made_for(parse_made_for(comment) else return :malformed(line.number))
-  } else if comment.starts_with(end_label) {
+  } else if lowered.starts_with(end_label) {
     :end_of_show(parse_end_of_show(comment) else return :malformed(line.number))
   } else {
     none
