@@ -228,11 +228,15 @@ test "--hops follows a message down the chain" with scenarios {
   })
 }
 
+const no_records =
+  "partylights: warning: show has no records, so its chain and its length weren't checked\n"
+
 test "preview stops at the first wrong message" with scenarios {
   with_example(() => {
     write_file("show", "02 00 02\n01 00 010203\n01")
     expect run_command("preview plan reply show") == CommandResult {
-      ..stopped(2, "show:2: arch takes 36 bytes, but gets 3"),
+      exit_code: 2,
+      stderr: "{no_records}partylights: show:2: arch takes 36 bytes, but gets 3\n",
       stdout: "Setup on line 1\n  arch  pixels  now takes 36 bytes\n",
     }
   })
@@ -458,6 +462,7 @@ test "a show with no records is previewed unchecked" with scenarios {
   with_small_show(() => {
     write_file("show", small_show.lines()[1..4].join("\n"))
     expect run_command("preview plan reply show") == CommandResult {
+      stderr: no_records,
       stdout: """
         Setup on line 1: opening modes
           arch    solid  now takes 3 bytes
@@ -479,6 +484,23 @@ test "a show with no records is previewed unchecked" with scenarios {
 
     swap_tables()
     expect run_command("preview plan reply show").exit_code == 0
+  })
+}
+
+test "a copied message lights the wrong table, but not without a warning" with scenarios {
+  with_small_show(() => {
+    write_file("show", "01 02 00 00 ff b3  // cue toast\n")
+    swap_tables()
+    expect run_command("preview plan reply show") == CommandResult {
+      stderr: no_records,
+      stdout: """
+        Frame on line 1: cue toast
+          arch    solid  skipped  not set yet
+          table3  solid  skipped  not set yet
+          table2  solid  set      #ff00b3
+
+        """,
+    }
   })
 }
 

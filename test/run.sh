@@ -128,6 +128,16 @@ expect_unharmed cues 1 'encode plan unplugged link 2>> cues'
 expect_unharmed cues 1 'encode plan unplugged /dev/stdin < cues 2>> cues'
 expect_unharmed cues 2 'encode plan reply cues -o /dev/stderr 2>> cues'
 
+# The warning of a show with no records comes first, and stays out of the inputs too.
+grep -v '^//' show > bare
+"$PROGRAM" preview plan reply bare > warned 2>&1
+head -n 1 warned > first
+expect_text first 'bare has no records'
+for input in plan reply bare; do
+  expect_unharmed $input 0 "preview plan reply bare 2>> $input"
+  sed 1d warned | cmp - out
+done
+
 # Here the shell empties the sheet before the program starts, which mustn't pass for a success.
 expect_exit 2 sh -c '"$PROGRAM" encode plan reply cues > link'
 expect_text err 'cues is both an input and the output'
