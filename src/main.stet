@@ -79,11 +79,13 @@ claim before io.save_or_print(_, _) { span.choose returned _ }
 claim before show.encode(matched, _) { matched.fixtures.all(one => one.lights is none) }
 
 // No message is previewed until its show's records have been checked, and any chain that they give
-// has been found to be the discovered one.
+// has been found to be the discovered one. If they give none, that has been reported.
 claim before preview.Player.play(_, _) {
   any records.parse returned saved {
     if saved.made_for is some(wiring) {
       any discovery.parse returned found { wiring == found.map(fixture => fixture.hardware) }
+    } else {
+      report.calls.size == 1
     }
   }
 }
