@@ -32,6 +32,8 @@
 15. A sheet with no `dim` line gets the same show as before there was `dim`.
 16. `-o` never replaces a file unless it's empty or begins as a show does.
 17. No run whose command line is accepted adds anything to one of its inputs, not even an error.
+18. `preview` never shows a message without either checking the show's records or warning that it has
+    none, unless that warning would land in an input.
 
 ## Other rules
 The owner has decided these five:

@@ -192,7 +192,7 @@ fn run(command: Command) {
     :encode(plan_file, reply, sheet, options) => encode(plan_file, reply, sheet, options)
     :preview(plan_file, reply, messages, options) => {
       view = preview.View { shows_hops: options.hops, palette: terminal.palette(:output) }
-      play(load_rig(plan_file, reply), view, messages)
+      play(load_rig(plan_file, reply), view, messages, command.inputs())
     }
   }
 }
@@ -275,7 +275,7 @@ fn list(fixtures: [Fixture]) -> Text {
 }
 
 // After checking the records, this prints as it goes, so the messages before a wrong one are shown.
-fn play(matched: Rig, view: preview.View, file: cli.File) {
+fn play(matched: Rig, view: preview.View, file: cli.File, inputs: [cli.File]) {
   text = read_text(file)
   {
     saved = records.parse(text)
@@ -283,6 +283,11 @@ fn play(matched: Rig, view: preview.View, file: cli.File) {
       matched.verify_show(wiring) catch mismatch {
         fail Stop { exit_code: wrong_chain, message: mismatch.message }
       }
+    } else {
+      report(
+        inputs,
+        "warning: {file.text()} has no records, so its chain and its length weren't checked",
+      )
     }
 
     var player = Player(matched, view)

@@ -545,7 +545,8 @@ test "any run of cues leaves the lamps as the whole show would, however they sta
 // What `encode` writes between its records with these options. `preview` has to accept the show.
 fn Party.messages(self, options: Str) -> Text {
   expect run_command("encode plan reply cues {options} -o show") == CommandResult {}
-  expect run_command("preview plan reply show").exit_code == 0
+  outcome = run_command("preview plan reply show")
+  expect outcome.exit_code == 0 and outcome.stderr.is_empty()
   show = read_file("show") else panic("the show was saved")
   lines = show.lines()
   expect lines[0] == @made_for() and lines.last() == "// end of show: {lines.size - 2} messages"
