@@ -1,10 +1,8 @@
 # Notes
 
 ## Open questions
-- **Should `dim` be able to dim colors that a fixture's mode can't carry?** A fixture keeps its colors
-  through a mode change, so it may be in `solid` mode with a pattern from `pixels`. The ticket has `dim`
-  work in every mode and add no message, but no frame can hold that pattern. For now rule 1 wins, and
-  the sheet is refused. Allowing it would take messages that borrow a mode, as `--from` sends.
+- **Should `-o /dev/stdout >> log` be refused if the log isn't a show?** That name is a link to a regular
+  file, but the show is printed to it and replaces nothing, just as without `-o`. For now it's allowed.
 
 ## Rules that must always hold
 1. Every fixture shows exactly the colors that the cue gave it, whatever its color order and mode. A
@@ -36,12 +34,15 @@
     none, unless that warning would land in an input.
 
 ## Other rules
-The owner has decided these five:
+The owner has decided these eight:
 - The protocol is this project's own, and the bytes travel as hex files.
 - A fixture in an unplanned mode isn't a mismatch.
 - A fixture keeps its colors through a mode change.
 - Two fixtures can't share a serial number.
 - A group can't hold `all`.
+- Dimming kept colors that the mode can't carry is refused, even at `100%`, and `dim` borrows no mode.
+- A jump skips the fixtures that no cue has set.
+- Records don't cover edited or reordered messages.
 
 The rest:
 - A sheet with no `cue` line is refused, after any mismatch or mistake on a line. A cue with no `set`
@@ -73,11 +74,13 @@ The rest:
 - The file at `-o` is looked at once, just before the save, so one that another program puts there
   during the save is replaced. Its record may follow a byte-order mark, but not a blank line.
 - `-o` prints to `/dev/stdout`, `/dev/stderr`, `/dev/fd/1` and `/dev/fd/2` wherever the shell has sent
-  them, so `-o /dev/stdout >> log` adds to a log. Any other link is judged by the file that it leads to.
+  them. Any other link is judged by the file that it leads to.
 - An input that the output is redirected to is refused (exit code 2). After `>> cues` the file is
   unharmed, but `> cues` has the shell empty it before the program starts.
 - A file that's piped in, as by `cat cues |`, or whose name can't be looked up, isn't known to be an
   input, so nothing keeps the output or an error from being redirected to it.
+- The file at `-o` isn't an input, so `-o notes 2>> notes` adds the error to it.
+- If standard error is closed or full, the warning is lost, and `preview` carries on.
 - `preview` starts from the modes in the reply. It stops at the first message that's cut short or
   runs past the last fixture, after printing those before it.
 - A terminal draws a fixture's first 24 bulbs, and `--hops` prints the first 9 bytes of each part.
