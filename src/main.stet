@@ -3,12 +3,9 @@
 import cli
 import io
 import terminal
-import unicode
-import ./chain { Fixture }
 import ./cues
 import ./discovery
 import ./excerpt
-import ./fixture { Hardware }
 import ./plan
 import ./preview { Player }
 import ./records
@@ -184,7 +181,7 @@ fn read_command() -> Command {
 
 fn run(command: Command) {
   match command {
-    :list(reply) => print(list(load(reply, discovery.parse)))
+    :list(reply) => print(plan.draft(load(reply, discovery.parse)))
     :check(plan_file, reply) => {
       count = load_rig(plan_file, reply).fixtures.size
       print("The chain matches the plan: {count.with_noun("fixture", "fixtures")}.\n")
@@ -254,24 +251,6 @@ fn load_rig(plan_file: cli.File, reply: cli.File) -> Rig {
   rig.verify(planned, found) catch mismatch {
     fail Stop { exit_code: wrong_chain, message: mismatch.message }
   }
-}
-
-// Each line is as a plan would have it, so that a plan can be started from this.
-fn list(fixtures: [Fixture]) -> Text {
-  var rows = List<List<Text>>()
-  for index, fixture in fixtures {
-    Hardware { serial, order, bulbs } = fixture.hardware
-    rows.push([
-      "fixture",
-      "light{index + 1}",
-      serial.hex(8),
-      order.name,
-      "{bulbs}",
-      fixture.mode.name,
-    ])
-  }
-
-  unicode.format_table(rows, [:left, :left, :left, :left, :right, :left])
 }
 
 // After checking the records, this prints as it goes, so the messages before a wrong one are shown.

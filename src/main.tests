@@ -4,6 +4,7 @@ import server/scenarios {
   CommandResult, check_all_or_nothing, check_concurrent, main_host, read_file, read_file_bytes,
   run_command, start_command, write_file,
 }
+import ./fixture { Hardware }
 
 const example_cues: Str = embed "../example/cues.txt"
 const example_plan: Str = embed "../example/plan.txt"

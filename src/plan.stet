@@ -1,6 +1,8 @@
-// Reads the plan: which fixtures the chain should have, in what order, and what they're called.
+// Reads and drafts the plan: which fixtures the chain should have, in what order, and what they're
+// called.
 
 import unicode
+import ./chain { Fixture }
 import ./fixture { Bulbs, Hardware, Mode, Order }
 import ./source { Line }
 
@@ -48,6 +50,24 @@ pub fn Plan.positions(self, line: Line, name: Str) -> [Size] {
 
   @targets.get(unicode.name_key(name))
     else fail line.mistake("there's no fixture or group called '{name}'")
+}
+
+// A plan for just these fixtures, with made-up names for the user to replace.
+pub fn draft(fixtures: [Fixture]) -> Text {
+  var rows = List<List<Text>>()
+  for index, fixture in fixtures {
+    Hardware { serial, order, bulbs } = fixture.hardware
+    rows.push([
+      "fixture",
+      "light{index + 1}",
+      serial.hex(8),
+      order.name,
+      "{bulbs}",
+      fixture.mode.name,
+    ])
+  }
+
+  unicode.format_table(rows, [:left, :left, :left, :left, :right, :left])
 }
 
 pub fn parse_mode(line: Line, word: Str) -> Mode {
