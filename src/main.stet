@@ -1,4 +1,5 @@
-// The command line. Only this module reads or writes anything.
+// The command line, and what each command does. All reading and writing is in the part files.stet.
+part files
 
 import cli
 import io
@@ -51,103 +52,6 @@ fn Command.inputs(self) -> List<cli.File> {
     :preview(plan_file, reply, messages, _) => [plan_file, reply, messages]
   }
 }
-
-// No cue is encoded or saved unless the chain has been found to match the plan.
-claim before show.encode(_, _) { rig.verify returned _ }
-claim before io.save_or_print(_, _) { show.encode returned _ }
-
-// It's the whole plan and the whole reply that are compared, and the whole sheet that's encoded.
-claim before rig.verify(planned, found) {
-  any plan.parse returned parsed { parsed.fixtures == planned.fixtures }
-    and any discovery.parse returned parsed { parsed == found }
-}
-
-claim before show.encode(_, steps) {
-  any cues.parse returned parsed { parsed == steps }
-}
-
-// A sheet with no cues is never encoded, so it can't replace a good show.
-claim before show.encode(_, steps) { steps.any(step => step is :cue(_)) }
-
-// Nothing is written unless the chosen cues were found, and in order.
-claim before io.save_or_print(_, _) { span.choose returned _ }
-
-// No show assumes anything about the lights that it starts with.
-claim before show.encode(matched, _) { matched.fixtures.all(one => one.lights is none) }
-
-// No message is previewed until its show's records have been checked, and any chain that they give
-// has been found to be the discovered one. If they give none, that has been reported.
-claim before preview.Player.play(_, _) {
-  any records.parse returned saved {
-    if saved.made_for is some(wiring) {
-      any discovery.parse returned found { wiring == found.map(fixture => fixture.hardware) }
-    } else {
-      report.calls.size == 1
-    }
-  }
-}
-
-// A file is only ever written by that one call, which saves all of it or none.
-claim never uses files except [
-  io.read_text,
-  io.reader,
-  io.Reader.fill,
-  io.Reader.read_line,
-  io.stat,
-  io.is_same_file,
-  io.save_or_print,
-]
-
-// A reader is only opened on the file at `-o`, so the claims on `io.read_text` cover every input.
-claim before io.reader(path) {
-  any cli.read<Options>(_, _, _, _, _) returned options {
-    options.command is :encode(_, _, _, given)
-      and given.out is some(target)
-      and target.path() == path
-  }
-}
-
-// A regular file is only replaced if it was found to be empty, or to begin as a show does.
-claim before io.save_or_print(out, _) {
-  if out is some(target) and not is_standard_stream(target) {
-    (any io.stat(asked) returned found {
-      asked == target and (found?.kind != :file or found?.size == 0)
-    })
-      or (last io.reader(target) returned _
-        and last io.Reader.read_line returned some(line)
-        and records.is_made_for(line))
-  }
-}
-
-// The line that's judged is the file's first.
-claim before io.Reader.read_line(_, _) { not io.Reader.read_line called }
-
-// Each file that was read has been found not to be the one that's written.
-claim before io.save_or_print(out, _) {
-  if out is some(target) {
-    every io.read_text(input, _) returned _ { io.is_same_file(input, target) returned false }
-  }
-}
-
-// Nor is it where the shell sends what's printed, unless it's something like a terminal.
-claim before io.read_text(input, _) {
-  io.is_same_file(input, standard_output()) returned false
-    or any io.stat(asked) returned found { asked == input and found?.kind != :file }
-}
-
-// An error or a warning is kept out of all the command's inputs, whether or not they've been read.
-claim before report(inputs, _) {
-  any read_command returned command { identical(inputs, command.inputs()[..]) }
-}
-
-// That list of inputs has every file that's read.
-claim before io.read_text(path, _) {
-  any read_command returned command { command.inputs().any(input => input.path() == path) }
-}
-
-// Nothing else reports on standard error, unless the command line itself is refused.
-claim never uses Log except [report, cli.report]
-claim before cli.report(_) { read_command failed _ }
 
 // The reason that a run stops.
 data Stop { exit_code: u8, message: Text }
@@ -223,28 +127,6 @@ fn encode(plan_file: cli.File, reply: cli.File, sheet: cli.File, options: Encode
   }
 }
 
-// Whether a show can go here without replacing anything but another show.
-fn may_write(target: Path) -> Bool {
-  if is_standard_stream(target) { return true }
-  found = io.stat(target) else return true
-  found.kind != :file or found.size == 0 or (begins_as_show(target) catch _ { false })
-}
-
-// These are printed to and never replaced, even if the shell has redirected them to a file.
-fn is_standard_stream(path: Path) -> Bool {
-  path.display() is "/dev/stdout" | "/dev/stderr" | "/dev/fd/1" | "/dev/fd/2"
-}
-
-fn begins_as_show(path: Path) -> Bool {
-  var reader = io.reader(path)
-
-  // Its start is looked at first, since a file such as a disk image may be one enormous line.
-  _ = reader.fill(1)
-  source.may_begin_with_comment(reader.buffered())
-    and reader.read_line() is some(line)
-    and records.is_made_for(line)
-}
-
 fn load_rig(plan_file: cli.File, reply: cli.File) -> Rig {
   planned = load(plan_file, plan.parse)
   found = load(reply, discovery.parse)
@@ -285,58 +167,110 @@ fn load<T: Owned>(file: cli.File, use: fn(Str) -> T fails source.Mistake) -> T {
   use(text) catch mistake { fail mistake_in(file, mistake) }
 }
 
-// Refuses a file that the shell has redirected the output to, since printing would damage it.
-fn read_text(file: cli.File) -> Text {
-  path = file.path()
-  {
-    if is_redirected_to(standard_output(), path) {
-      fail Stop { exit_code: bad_input, message: "{file.text()} is both an input and the output" }
-    }
-
-    io.read_text(path)
-  } catch io.Error(e) {
-    fail Stop { exit_code: bad_input, message: e.unquoted() }
-  }
-}
-
-// Prints an error or a warning, unless the shell has redirected those to one of the inputs.
-fn report(inputs: [cli.File], message: Str) {
-  // The system has said of each that it's not a regular file that errors go to, or couldn't say.
-  claim before io.print_error(_) {
-    every input in inputs {
-      is_redirected_to(standard_error(), input.path()) returned false
-        or is_redirected_to(standard_error(), input.path()) failed _
-    }
-  }
-
-  for input in inputs {
-    // A name that can't be looked up may be just what there is to report.
-    if (is_redirected_to(standard_error(), input.path()) catch _ { false }) { return }
-  }
-
-  io.print_error("partylights: {message}")
-}
-
-// Only a regular file counts, since something like a terminal can be both read and printed to.
-fn is_redirected_to(stream: Path, file: Path) -> Bool {
-  claim if succeeds and not result {
-    io.is_same_file(file, stream) returned false
-      or any io.stat(asked) returned found { asked == file and found?.kind != :file }
-  }
-
-  io.stat(file)?.kind == :file and io.is_same_file(file, stream)
-}
-
-fn standard_output() -> Path { "/dev/stdout" }
-fn standard_error() -> Path { "/dev/stderr" }
-
 fn mistake_in(file: cli.File, mistake: source.Mistake) -> Stop {
   place = if mistake.line is some(line) { "{file.text()}:{line}" } else { "{file.text()}" }
   Stop { exit_code: bad_input, message: "{place}: {mistake.message}" }
 }
 
-fn print(text: Str) {
-  io.with_stdout(add => add(text)) catch e {
-    fail Stop { exit_code: output_lost, message: "the output is incomplete: {e}" }
+// The rest of this file has the claims about a whole run, which Stet only accepts beside main.
+//
+// Claims on the chain and the cues: what's checked before anything is encoded or previewed.
+
+// No cue is encoded or saved unless the chain has been found to match the plan.
+claim before show.encode(_, _) { rig.verify returned _ }
+claim before io.save_or_print(_, _) { show.encode returned _ }
+
+// It's the whole plan and the whole reply that are compared, and the whole sheet that's encoded.
+claim before rig.verify(planned, found) {
+  any plan.parse returned parsed { parsed.fixtures == planned.fixtures }
+    and any discovery.parse returned parsed { parsed == found }
+}
+
+claim before show.encode(_, steps) {
+  any cues.parse returned parsed { parsed == steps }
+}
+
+// A sheet with no cues is never encoded, so it can't replace a good show.
+claim before show.encode(_, steps) { steps.any(step => step is :cue(_)) }
+
+// Nothing is written unless the chosen cues were found, and in order.
+claim before io.save_or_print(_, _) { span.choose returned _ }
+
+// No show assumes anything about the lights that it starts with.
+claim before show.encode(matched, _) { matched.fixtures.all(one => one.lights is none) }
+
+// No message is previewed until its show's records have been checked, and any chain that they give
+// has been found to be the discovered one. If they give none, that has been reported.
+claim before preview.Player.play(_, _) {
+  any records.parse returned saved {
+    if saved.made_for is some(wiring) {
+      any discovery.parse returned found { wiring == found.map(fixture => fixture.hardware) }
+    } else {
+      report.calls.size == 1
+    }
   }
 }
+
+// Claims on files: nothing gets around the checks in files.stet.
+
+// A file is only ever written by `io.save_or_print`, which saves all of it or none.
+claim never uses files except [
+  io.read_text,
+  io.reader,
+  io.Reader.fill,
+  io.Reader.read_line,
+  io.stat,
+  io.is_same_file,
+  io.save_or_print,
+]
+
+// A reader is only opened on the file at `-o`, so the claims on `io.read_text` cover every input.
+claim before io.reader(path) {
+  any cli.read<Options>(_, _, _, _, _) returned options {
+    options.command is :encode(_, _, _, given)
+      and given.out is some(target)
+      and target.path() == path
+  }
+}
+
+// A regular file is only replaced if it was found to be empty, or to begin as a show does.
+claim before io.save_or_print(out, _) {
+  if out is some(target) and not is_standard_stream(target) {
+    (any io.stat(asked) returned found {
+      asked == target and (found?.kind != :file or found?.size == 0)
+    })
+      or (last io.reader(target) returned _
+        and last io.Reader.read_line returned some(line)
+        and records.is_made_for(line))
+  }
+}
+
+// The line that's judged is the file's first.
+claim before io.Reader.read_line(_, _) { not io.Reader.read_line called }
+
+// Each file that was read has been found not to be the one that's written.
+claim before io.save_or_print(out, _) {
+  if out is some(target) {
+    every io.read_text(input, _) returned _ { io.is_same_file(input, target) returned false }
+  }
+}
+
+// Nor is it where the shell sends what's printed, unless it's something like a terminal.
+claim before io.read_text(input, _) {
+  io.is_same_file(input, standard_output()) returned false
+    or any io.stat(asked) returned found { asked == input and found?.kind != :file }
+}
+
+// An error or a warning is kept out of all the command's inputs, whether or not they've been read.
+claim before report(inputs, _) {
+  any read_command returned command { identical(inputs, command.inputs()[..]) }
+}
+
+// That list of inputs has every file that's read.
+claim before io.read_text(path, _) {
+  any read_command returned command { command.inputs().any(input => input.path() == path) }
+}
+
+// Nothing else reports on standard error, unless the command line itself is refused.
+claim never uses Log except [report, cli.report]
+claim before cli.report(_) { read_command failed _ }
