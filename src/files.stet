@@ -1,12 +1,28 @@
-// All that the program reads and writes, and the checks that keep the user's files safe. The
-// claims that nothing gets around those checks are at the end of main.stet.
+// All that the program reads and writes, and the checks that keep the user's files safe. The claims
+// that nothing gets around those checks are at the end of main.stet.
 part of main
+
+table Stream | path: Path    | other_name: Str {
+  output     | "/dev/stdout" | "/dev/fd/1"
+  errors     | "/dev/stderr" | "/dev/fd/2"
+}
+
+// Reads a file and passes it to `use`, whose mistakes are reported as being in that file.
+fn load<T: Owned>(file: cli.File, use: fn(Str) -> T fails source.Mistake) -> T {
+  text = read_text(file)
+  use(text) catch mistake { fail mistake_in(file, mistake) }
+}
+
+fn mistake_in(file: cli.File, mistake: source.Mistake) -> Stop {
+  place = if mistake.line is some(line) { "{file.text()}:{line}" } else { "{file.text()}" }
+  Stop { exit_code: bad_input, message: "{place}: {mistake.message}" }
+}
 
 // Refuses a file that the shell has redirected the output to, since printing would damage it.
 fn read_text(file: cli.File) -> Text {
   path = file.path()
   {
-    if is_redirected_to(standard_output(), path) {
+    if is_redirected_to(:output, path) {
       fail Stop { exit_code: bad_input, message: "{file.text()} is both an input and the output" }
     }
 
@@ -22,6 +38,36 @@ fn print(text: Str) {
   }
 }
 
+// Saves a show at `out`, or else prints it. Its text is only made once the checks have passed.
+fn write_show(out: cli.File?, inputs: [cli.File], make_text: fn() -> Text) {
+  {
+    if out is some(target) { check_target(target, inputs) }
+    io.save_or_print(out?.path(), add => add(make_text()))
+  } catch io.Error(e) {
+    fail Stop { exit_code: output_lost, message: "couldn't write the messages: {e.unquoted()}" }
+  }
+}
+
+// Refuses to save over an input, or over any other file that isn't a show.
+fn check_target(target: cli.File, inputs: [cli.File]) {
+  claim if succeeds {
+    every input in inputs { io.is_same_file(input.path(), target.path()) returned false }
+  }
+
+  for input in inputs {
+    if io.is_same_file(input.path(), target.path()) {
+      fail Stop { exit_code: bad_input, message: "{target.text()} is one of the inputs" }
+    }
+  }
+
+  if not may_write(target.path()) {
+    fail Stop {
+      exit_code: bad_input,
+      message: "{target.text()} isn't a show, so it wasn't replaced",
+    }
+  }
+}
+
 // Whether a show can go here without replacing anything but another show.
 fn may_write(target: Path) -> Bool {
   if is_standard_stream(target) { return true }
@@ -31,7 +77,8 @@ fn may_write(target: Path) -> Bool {
 
 // These are printed to and never replaced, even if the shell has redirected them to a file.
 fn is_standard_stream(path: Path) -> Bool {
-  path.display() is "/dev/stdout" | "/dev/stderr" | "/dev/fd/1" | "/dev/fd/2"
+  name = path.display()
+  Stream.all.any(stream => name == stream.path.display() or name == stream.other_name)
 }
 
 fn begins_as_show(path: Path) -> Bool {
@@ -49,28 +96,25 @@ fn report(inputs: [cli.File], message: Str) {
   // The system has said of each that it's not a regular file that errors go to, or couldn't say.
   claim before io.print_error(_) {
     every input in inputs {
-      is_redirected_to(standard_error(), input.path()) returned false
-        or is_redirected_to(standard_error(), input.path()) failed _
+      is_redirected_to(:errors, input.path()) returned false
+        or is_redirected_to(:errors, input.path()) failed _
     }
   }
 
   for input in inputs {
     // A name that can't be looked up may be just what there is to report.
-    if (is_redirected_to(standard_error(), input.path()) catch _ { false }) { return }
+    if (is_redirected_to(:errors, input.path()) catch _ { false }) { return }
   }
 
   io.print_error("partylights: {message}")
 }
 
 // Only a regular file counts, since something like a terminal can be both read and printed to.
-fn is_redirected_to(stream: Path, file: Path) -> Bool {
+fn is_redirected_to(stream: Stream, file: Path) -> Bool {
   claim if succeeds and not result {
-    io.is_same_file(file, stream) returned false
+    io.is_same_file(file, stream.path) returned false
       or any io.stat(asked) returned found { asked == file and found?.kind != :file }
   }
 
-  io.stat(file)?.kind == :file and io.is_same_file(file, stream)
+  io.stat(file)?.kind == :file and io.is_same_file(file, stream.path)
 }
-
-fn standard_output() -> Path { "/dev/stdout" }
-fn standard_error() -> Path { "/dev/stderr" }

@@ -49,7 +49,7 @@ fn Command.inputs(self) -> List<cli.File> {
     :list(reply) => [reply]
     :check(plan_file, reply) => [plan_file, reply]
     :encode(plan_file, reply, sheet, _) => [plan_file, reply, sheet]
-    :preview(plan_file, reply, messages, _) => [plan_file, reply, messages]
+    :preview(plan_file, reply, show_file, _) => [plan_file, reply, show_file]
   }
 }
 
@@ -90,40 +90,18 @@ fn run(command: Command) {
       count = load_rig(plan_file, reply).fixtures.size
       print("The chain matches the plan: {count.with_noun("fixture", "fixtures")}.\n")
     }
-    :encode(plan_file, reply, sheet, options) => encode(plan_file, reply, sheet, options)
-    :preview(plan_file, reply, messages, options) => {
-      view = preview.View { shows_hops: options.hops, palette: terminal.palette(:output) }
-      play(load_rig(plan_file, reply), view, messages, command.inputs())
+    :encode(plan_file, reply, sheet, options) => {
+      matched = load_rig(plan_file, reply)
+      messages = encode(matched, sheet, options)
+      write_show(options.out, command.inputs(), () => show.to_text(matched, messages))
     }
-  }
-}
-
-fn encode(plan_file: cli.File, reply: cli.File, sheet: cli.File, options: Encode) {
-  out = options.out
-  first = options.only else options.from
-  last = options.only else options.to
-  matched = load_rig(plan_file, reply)
-  messages =
-    load(sheet, text => excerpt.encode(matched, cues.parse(text, matched.plan), first, last))
-  {
-    if out is some(target) {
-      for input in [plan_file, reply, sheet] {
-        if io.is_same_file(input.path(), target.path()) {
-          fail Stop { exit_code: bad_input, message: "{target.text()} is one of the inputs" }
-        }
-      }
-
-      if not may_write(target.path()) {
-        fail Stop {
-          exit_code: bad_input,
-          message: "{target.text()} isn't a show, so it wasn't replaced",
-        }
-      }
+    :preview(plan_file, reply, show_file, options) => {
+      matched = load_rig(plan_file, reply)
+      text = read_text(show_file)
+      saved = check_records(matched, show_file, text)
+      if saved.made_for is none { report(command.inputs(), no_records_warning(show_file)) }
+      play(matched, show_file, saved.messages, options)
     }
-
-    io.save_or_print(out?.path(), add => add(show.to_text(matched, messages)))
-  } catch io.Error(e) {
-    fail Stop { exit_code: output_lost, message: "couldn't write the messages: {e.unquoted()}" }
   }
 }
 
@@ -135,41 +113,38 @@ fn load_rig(plan_file: cli.File, reply: cli.File) -> Rig {
   }
 }
 
-// After checking the records, this prints as it goes, so the messages before a wrong one are shown.
-fn play(matched: Rig, view: preview.View, file: cli.File, inputs: [cli.File]) {
-  text = read_text(file)
-  {
-    saved = records.parse(text)
-    if saved.made_for is some(wiring) {
-      matched.verify_show(wiring) catch mismatch {
-        fail Stop { exit_code: wrong_chain, message: mismatch.message }
-      }
-    } else {
-      report(
-        inputs,
-        "warning: {file.text()} has no records, so its chain and its length weren't checked",
-      )
-    }
+fn encode(matched: Rig, sheet: cli.File, options: Encode) -> List<show.Message> {
+  first = options.only else options.from
+  last = options.only else options.to
+  load(sheet, text => excerpt.encode(matched, cues.parse(text, matched.plan), first, last))
+}
 
-    var player = Player(matched, view)
-    for index, line in saved.messages {
-      description = player.play(line)
-      print(if index == 0 { description } else { "\n{description}" })
+// Refuses a show that's damaged, or was made for another chain. `text` is what `file` holds.
+fn check_records(matched: Rig, file: cli.File, text: Str) -> records.Show {
+  from text
+
+  saved = records.parse(text) catch mistake { fail mistake_in(file, mistake) }
+  if saved.made_for is some(wiring) {
+    matched.verify_show(wiring) catch mismatch {
+      fail Stop { exit_code: wrong_chain, message: mismatch.message }
     }
-  } catch source.Mistake(mistake) {
-    fail mistake_in(file, mistake)
   }
+
+  saved
 }
 
-// Reads a file and passes it to `use`, whose mistakes are reported as being in that file.
-fn load<T: Owned>(file: cli.File, use: fn(Str) -> T fails source.Mistake) -> T {
-  text = read_text(file)
-  use(text) catch mistake { fail mistake_in(file, mistake) }
+fn no_records_warning(file: cli.File) -> Text {
+  "warning: {file.text()} has no records, so its chain and its length weren't checked"
 }
 
-fn mistake_in(file: cli.File, mistake: source.Mistake) -> Stop {
-  place = if mistake.line is some(line) { "{file.text()}:{line}" } else { "{file.text()}" }
-  Stop { exit_code: bad_input, message: "{place}: {mistake.message}" }
+// This prints as it goes, so the messages before a wrong one are shown.
+fn play(matched: Rig, file: cli.File, messages: [source.Line], options: Preview) {
+  view = preview.View { shows_hops: options.hops, palette: terminal.palette(:output) }
+  var player = Player(matched, view)
+  for index, line in messages {
+    description = player.play(line) catch mistake { fail mistake_in(file, mistake) }
+    print(if index == 0 { description } else { "\n{description}" })
+  }
 }
 
 // The rest of this file has the claims about a whole run, which Stet only accepts beside main.
@@ -257,7 +232,7 @@ claim before io.save_or_print(out, _) {
 
 // Nor is it where the shell sends what's printed, unless it's something like a terminal.
 claim before io.read_text(input, _) {
-  io.is_same_file(input, standard_output()) returned false
+  io.is_same_file(input, Stream.output.path) returned false
     or any io.stat(asked) returned found { asked == input and found?.kind != :file }
 }
 
