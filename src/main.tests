@@ -1,38 +1,17 @@
-// These tests run the real main on a simulated machine, which starts with the files in example/.
+// These tests run the real main on a simulated machine.
 import file_details
 import server/scenarios {
   CommandResult, check_all_or_nothing, check_concurrent, main_host, read_file, read_file_bytes,
   run_command, start_command, write_file,
 }
+import ./commands/parties {
+  cake_party, example, example_made_for, example_show, expect_messages, expect_refusal, older_show,
+  small, small_show, stopped, swap_tables, table2_is_missing, unplug_table2, with_files,
+}
 import ./fixture { Hardware }
 
-const example_cues: Str = embed "../example/cues.txt"
-const example_plan: Str = embed "../example/plan.txt"
-const example_reply: Str = embed "../example/reply.hex"
-
-fn with_example(scene: fn()) {
-  scenarios.run(
-    main,
-    autostart: false,
-    files: [("plan", example_plan), ("reply", example_reply), ("cues", example_cues)],
-    scene,
-  )
-}
-
-fn stopped(exit_code: u8, message: Str) -> CommandResult {
-  CommandResult { exit_code: Int(exit_code), stderr: "partylights: {message}\n" }
-}
-
-const older_show = "// made for: 00000001 rgb 1\n01\n// end of show: 1 message\n"
-
-fn unplug_table2() {
-  write_file("reply", example_reply.replace("02 01 00 04 00 c3 00 22\n", ""))
-}
-
-const table2_is_missing = "mismatch at position 4, after table1: the plan has table2 (00c30022), but the chain has table3 (00c30023)"
-
 test "list prints the chain as a plan would have it" with scenarios {
-  with_example(() => {
+  with_files(example, () => {
     expect run_command("list reply") == CommandResult {
       stdout: """
         fixture  light1  00a15c01  grb  12  solid
@@ -49,7 +28,7 @@ test "list prints the chain as a plan would have it" with scenarios {
 }
 
 test "check says whether the chain matches the plan" with scenarios {
-  with_example(() => {
+  with_files(example, () => {
     expect run_command("check plan reply")
       == CommandResult { stdout: "The chain matches the plan: 7 fixtures.\n" }
     unplug_table2()
@@ -57,26 +36,8 @@ test "check says whether the chain matches the plan" with scenarios {
   })
 }
 
-const example_made_for = "// made for: 00a15c01 grb 12, 00c30010 rgb 6, 00c30021 grb 4, 00c30022 grb 4, 00c30023 brg 4, 00c30024 grb 4, 000b0007 rgb 1"
-
-// Worked by hand from the protocol in README.md.
-const example_show = """
-  {example_made_for}
-  02 00 01 00 01 00 01 00 01 00 01 00 01 00 00  // opening modes
-  01 00 a6 f4 c0 00 f4 a6 c0 00 a6 f4 c0 00 a6 f4 c0 00 c0 f4 a6 00 a6 f4 c0 00 40  // cue guests arrive
-  01 00 b3 ff 00 00 ff b3 00  // cue entrance
-  02 00 02  // mode arch pixels
-  02 01 00 02  // mode honor pixels
-  01 00{" 45 e0 7b a6 f4 c0 b3 ff 00".repeat(4)} 00{" ff b3 00 e0 45 7b".repeat(3)}  // cue waltz
-  01 04 00 00 ff b3  // cue toast
-  02 06 00 01  // mode cake solid
-  01 00{" 00".repeat(36)} 00{" 00".repeat(18)}{" 00 00 00 00".repeat(4)} 00 e0 45 7b  // cue cake
-  // end of show: 9 messages
-
-  """
-
 test "encode prints the messages, or saves them" with scenarios {
-  with_example(() => {
+  with_files(example, () => {
     expect run_command("encode plan reply cues") == CommandResult { stdout: example_show }
     expect run_command("encode plan reply cues -o show") == CommandResult {}
     expect read_file("show") == example_show
@@ -84,7 +45,7 @@ test "encode prints the messages, or saves them" with scenarios {
 }
 
 test "a mismatch is named before the cues are read, and nothing is written" with scenarios {
-  with_example(() => {
+  with_files(example, () => {
     unplug_table2()
     expect run_command("encode plan reply cues") == stopped(1, table2_is_missing)
     expect run_command("encode plan reply missing") == stopped(1, table2_is_missing)
@@ -104,16 +65,16 @@ test "every command notices a fixture that's added or missing at the far end" wi
   )
 
   command = each("check plan reply", "encode plan reply cues -o new", "preview plan reply show")
-  with_example(() => {
+  with_files(example, () => {
     write_file("show", example_show)
-    write_file("reply", example_reply.replace(cake, ending))
+    write_file("reply", example.reply.replace(cake, ending))
     expect run_command(command) == stopped(1, "mismatch at position {mismatch}")
     expect read_file("new") is none
   })
 }
 
 test "a mistake in the last cue writes none of them" with scenarios {
-  with_example(() => {
+  with_files(example, () => {
     write_file("show", older_show)
     write_file("bad", "cue a\nset all off\ncue b\nset arch off #ffffff")
     refusal =
@@ -126,7 +87,7 @@ test "a mistake in the last cue writes none of them" with scenarios {
 
 test "a sheet with no cues is refused, and the older show stays" with scenarios {
   sheet = each("", "// cue toast\n", "color gold #ffb300\nmode arch pixels\n")
-  with_example(() => {
+  with_files(example, () => {
     write_file("show", older_show)
     write_file("cues", sheet)
     refusal = stopped(2, "cues: the sheet has no cues")
@@ -137,7 +98,7 @@ test "a sheet with no cues is refused, and the older show stays" with scenarios 
 }
 
 test "a mismatch or a wrong line is reported before a lack of cues" with scenarios {
-  with_example(() => {
+  with_files(example, () => {
     write_file("cues", "color gold #ffb300\nmode arch")
     expect run_command("encode plan reply cues")
       == stopped(2, "cues:2: expected 'mode TARGET MODE'")
@@ -149,7 +110,7 @@ test "a mismatch or a wrong line is reported before a lack of cues" with scenari
 
 test "an input is never overwritten" with scenarios {
   input = each("plan", "reply", "cues")
-  with_example(() => {
+  with_files(example, () => {
     before = read_file(input)
     expect run_command("encode plan reply cues -o ./{input}")
       == stopped(2, "./{input} is one of the inputs")
@@ -158,21 +119,21 @@ test "an input is never overwritten" with scenarios {
 }
 
 test "a show that can't be saved is reported" with scenarios {
-  with_example(() => {
+  with_files(example, () => {
     expect run_command("encode plan reply cues -o nowhere/show")
       == stopped(3, "couldn't write the messages: nowhere/show: no such file or folder")
   })
 }
 
 test "whatever fails, the saved show is the old one or the new one" with scenarios {
-  with_example(() => {
+  with_files(example, () => {
     write_file("show", older_show)
     check_all_or_nothing("encode plan reply cues -o show")
   })
 }
 
 test "preview shows every table after each frame" with scenarios {
-  with_example(() => {
+  with_files(example, () => {
     write_file("show", example_show)
     expect run_command("preview plan reply show").stdout.contains("""
 
@@ -193,7 +154,7 @@ test "preview shows every table after each frame" with scenarios {
 }
 
 test "preview draws the bulbs on a terminal, unless color is turned off" with scenarios {
-  with_example(() => {
+  with_files(example, () => {
     write_file("show", "01 02 00 a6 f4 c0")
     command = "COLORTERM=truecolor preview plan reply show"
     expect run_command(command, has_terminal: true).stdout.contains(
@@ -210,7 +171,7 @@ test "preview draws the bulbs on a terminal, unless color is turned off" with sc
 }
 
 test "--hops follows a message down the chain" with scenarios {
-  with_example(() => {
+  with_files(example, () => {
     write_file("show", example_show)
     printed = run_command("preview plan reply show --hops").stdout
     expect printed.contains(
@@ -233,7 +194,7 @@ const no_records =
   "partylights: warning: show has no records, so its chain and its length weren't checked\n"
 
 test "preview stops at the first wrong message" with scenarios {
-  with_example(() => {
+  with_files(example, () => {
     write_file("show", "02 00 02\n01 00 010203\n01")
     expect run_command("preview plan reply show") == CommandResult {
       exit_code: 2,
@@ -251,7 +212,7 @@ test "a show that has lost any one line is refused, and nothing is printed" with
   var lines = example_show.lines()
   lost = each(0..lines.size)
   lines.remove_range(lost, lost + 1)
-  with_example(() => {
+  with_files(example, () => {
     write_file("show", lines.join("\n"))
     expect run_command("preview plan reply show") == damaged(match lost {
       0 => "it doesn't begin with 'made for:'"
@@ -263,14 +224,14 @@ test "a show that has lost any one line is refused, and nothing is printed" with
 
 test "a show with no messages is refused, whatever chain it was made for" with scenarios {
   empty = each("", "// Nothing yet.\n", "// made for: 00000001 rgb 1\n// end of show: 0 messages\n")
-  with_example(() => {
+  with_files(example, () => {
     write_file("show", empty)
     expect run_command("preview plan reply show") == stopped(2, "show: the show has no messages")
   })
 }
 
 test "a show that has lost all its messages is damaged, and not empty" with scenarios {
-  with_example(() => {
+  with_files(example, () => {
     write_file("show", "{example_made_for}\n// end of show: 9 messages\n")
     expect run_command("preview plan reply show") == damaged("it should have 9 messages, but has 0")
   })
@@ -279,7 +240,7 @@ test "a show that has lost all its messages is damaged, and not empty" with scen
 // The count has two digits, a cue's name has a letter of two bytes, and two names look like
 // records.
 test "a show that's cut off at any byte is refused, and nothing is printed" with scenarios {
-  with_example(() => {
+  with_files(example, () => {
     write_file("cues", "cue made for: Sofía\ncue end of show: 3 messages\n" + "cue a\n".repeat(8))
     whole = run_command("encode plan reply cues").stdout
     for size in 0..whole.size - 1 {
@@ -296,7 +257,7 @@ test "a show that's cut off at any byte is refused, and nothing is printed" with
 }
 
 test "the plan is checked before the show's records" with scenarios {
-  with_example(() => {
+  with_files(example, () => {
     write_file("show", example_made_for)
     unplug_table2()
     expect run_command("preview plan reply show") == stopped(1, table2_is_missing)
@@ -304,7 +265,7 @@ test "the plan is checked before the show's records" with scenarios {
 }
 
 test "a file that's missing or wrong is named" with scenarios {
-  with_example(() => {
+  with_files(example, () => {
     expect run_command("list x") == stopped(2, "x: no such file or folder")
     write_file("x", "03\nzz")
     expect run_command("list x") == stopped(2, "x:2: 'zz' isn't bytes in hex")
@@ -314,7 +275,7 @@ test "a file that's missing or wrong is named" with scenarios {
 }
 
 test "a file that isn't UTF-8 is refused" with scenarios {
-  with_example(() => {
+  with_files(example, () => {
     write_file("x", concat(["03 ff // Sof", [0xed], "a"]))
     expect run_command("list x") == stopped(2, "x: it isn't UTF-8 text")
   })
@@ -328,7 +289,7 @@ test "damaged input is accepted or refused, and never crashes the program" (
   position: u16,
   new_byte: u8?,
 ) with scenarios {
-  with_example(() => {
+  with_files(example, () => {
     write_file("show", example_show)
     var bytes = (read_file(input.name) else panic("the example has this file")).into_bytes()
     index = Int(position) % bytes.size
@@ -342,7 +303,7 @@ test "damaged input is accepted or refused, and never crashes the program" (
 }
 
 test "a reader that goes away ends the tool with 141" with scenarios {
-  with_example(() => {
+  with_files(example, () => {
     process = start_command("list reply")
     process.close_output()
     expect process.wait_for_exit(1m) == 141
@@ -350,7 +311,7 @@ test "a reader that goes away ends the tool with 141" with scenarios {
 }
 
 test "a mode line reaches every fixture of a group, or of the whole chain" with scenarios {
-  with_example(() => {
+  with_files(example, () => {
     write_file(
       "modes",
       "mode guests pixels\nmode tables solid\nmode all white\ncue dim\nset all #101010",
@@ -370,39 +331,8 @@ test "a mode line reaches every fixture of a group, or of the whole chain" with 
   })
 }
 
-// The tests from here on have an arch and two tables, which are sometimes swapped.
-const small_plan = "fixture arch 00a15c01 grb 2 solid\nfixture table2 00c30022 grb 4 solid\nfixture table3 00c30023 brg 4 solid\n"
-const small_reply = "03\n02 01 0002 00a15c01\n02 01 0004 00c30022\n04 01 0004 00c30023\nff\n"
-
-const small_show = """
-  // made for: 00a15c01 grb 2, 00c30022 grb 4, 00c30023 brg 4
-  02 00 01 00 01 00 01  // opening modes
-  01 00 a6 f4 c0 00 a6 f4 c0 00 c0 f4 a6  // cue guests arrive
-  01 02 00 00 ff b3  // cue toast
-  // end of show: 3 messages
-
-  """
-
-fn with_small_show(scene: fn()) {
-  with_example(() => {
-    write_file("plan", small_plan)
-    write_file("reply", small_reply)
-    write_file("cues", "cue guests arrive\nset all #f4a6c0\ncue toast\nset table3 #ffb300\n")
-    write_file("show", small_show)
-    scene()
-  })
-}
-
-fn swap_tables() {
-  var planned = small_plan.lines(), found = small_reply.lines()
-  planned.swap(1, 2)
-  found.swap(2, 3)
-  write_file("plan", planned.join("\n"))
-  write_file("reply", found.join("\n"))
-}
-
 test "after two tables are swapped, a show is refused until it's encoded again" with scenarios {
-  with_small_show(() => {
+  with_files(small, () => {
     expect run_command("encode plan reply cues") == CommandResult { stdout: small_show }
     swap_tables()
     expect run_command("preview plan reply show") == stopped(
@@ -416,7 +346,7 @@ test "after two tables are swapped, a show is refused until it's encoded again" 
 }
 
 test "damage is reported before a show's chain is compared" with scenarios {
-  with_small_show(() => {
+  with_files(small, () => {
     write_file("show", small_show.cut_text(" 00 a6 f4 c0 00 c0").0)
     swap_tables()
     expect run_command("preview plan reply show") == damaged("it doesn't end with 'end of show:'")
@@ -424,7 +354,7 @@ test "damage is reported before a show's chain is compared" with scenarios {
 }
 
 test "a show in capitals is damaged, and so doesn't pass on another chain" with scenarios {
-  with_small_show(() => {
+  with_files(small, () => {
     write_file("show", small_show.upper_ascii())
     swap_tables()
     expect run_command("preview plan reply show") == damaged("the record on line 1 can't be read")
@@ -432,10 +362,10 @@ test "a show in capitals is damaged, and so doesn't pass on another chain" with 
 }
 
 test "other names and modes don't put a show out of date" with scenarios {
-  with_small_show(() => {
-    renamed = small_plan.replace("table2", "abuela").replace("table3", "primos")
+  with_files(small, () => {
+    renamed = small.plan.replace("table2", "abuela").replace("table3", "primos")
     write_file("plan", renamed.replace("2 solid", "2 pixels"))
-    write_file("reply", small_reply.replace("04 01", "04 00"))
+    write_file("reply", small.reply.replace("04 01", "04 00"))
     write_file("show", small_show + "\n// Checked at the rehearsal.\n")
     expect run_command("preview plan reply show") == CommandResult {
       stdout: """
@@ -460,7 +390,7 @@ test "other names and modes don't put a show out of date" with scenarios {
 }
 
 test "a show with no records is previewed unchecked" with scenarios {
-  with_small_show(() => {
+  with_files(small, () => {
     write_file("show", small_show.lines()[1..4].join("\n"))
     expect run_command("preview plan reply show") == CommandResult {
       stderr: no_records,
@@ -489,7 +419,7 @@ test "a show with no records is previewed unchecked" with scenarios {
 }
 
 test "a copied message lights the wrong table, but not without a warning" with scenarios {
-  with_small_show(() => {
+  with_files(small, () => {
     write_file("show", "01 02 00 00 ff b3  // cue toast\n")
     swap_tables()
     expect run_command("preview plan reply show") == CommandResult {
@@ -520,7 +450,7 @@ test "-o doesn't replace another cue sheet, or an older reply" with scenarios {
     ("hall.hex", "03\n02 01 0002 00a15c01\n04 01 0004 00c30023\n02 01 0004 00c30022\nff\n"),
   )
 
-  with_small_show(() => {
+  with_files(small, () => {
     write_file("blackout", blackout)
     write_file(name, contents)
     expect run_command("encode plan reply blackout -o {name}") == not_a_show(name)
@@ -530,7 +460,7 @@ test "-o doesn't replace another cue sheet, or an older reply" with scenarios {
 }
 
 test "-o replaces a show that's cut off, and was made for another chain" with scenarios {
-  with_small_show(() => {
+  with_files(small, () => {
     write_file("blackout", blackout)
     write_file("show", small_show.cut_text(" 00 a6 f4 c0 00 c0").0)
     swap_tables()
@@ -580,7 +510,7 @@ test "-o replaces a file just if its first line is a made for: record" (
 ) with scenarios {
   wiring = ([nearest] + others).map(one => "{one.serial.hex(8)} {one.order.name} {one.bulbs}")
   ending = if has_crlf { "\r\n" } else { "\n" }
-  with_small_show(() => {
+  with_files(small, () => {
     for opening in Opening.all {
       var older = opening.text.replace("CHAIN", wiring.join(", ")).into_bytes()
       if rest is some(bytes) { older.append(concat([ending, bytes])) }
@@ -591,7 +521,7 @@ test "-o replaces a file just if its first line is a made for: record" (
 
 test "-o doesn't replace a file whose first line isn't UTF-8" (rest: List<u8>) with scenarios {
   start = each("", "// made for: 00a15c01 grb 2")
-  with_small_show(() => expect_replaced(concat([start, [0xff], rest]), false))
+  with_files(small, () => expect_replaced(concat([start, [0xff], rest]), false))
 }
 
 fn expect_replaced(older: [u8], is_replaced: Bool) {
@@ -605,7 +535,7 @@ fn expect_replaced(older: [u8], is_replaced: Bool) {
 }
 
 test "-o doesn't replace a file that it can't read, even if that's a show" with scenarios {
-  with_small_show(() => {
+  with_files(small, () => {
     main_host().edit_disk((edit disk) => {
       with Fs, Disk, FileInfo, FileControl = edit disk { file_details.chmod("show", 0o200) }
     })
@@ -615,7 +545,7 @@ test "-o doesn't replace a file that it can't read, even if that's a show" with 
 }
 
 test "-o replaces an empty file, and a show whose first line takes several reads" with scenarios {
-  with_small_show(() => {
+  with_files(small, () => {
     expect_replaced("", true)
     expect_replaced("\u{3000}".repeat(3000) + small_show, true)
     expect_replaced("// made for: {"00000001 rgb 1, ".repeat(600)}00000002 rgb 1\n", true)
@@ -624,7 +554,7 @@ test "-o replaces an empty file, and a show whose first line takes several reads
 }
 
 test "every other refusal comes before that of a file that isn't a show" with scenarios {
-  with_example(() => {
+  with_files(example, () => {
     write_file("notes", "Order the cake.")
     command = "encode plan reply cues -o notes"
     expect run_command("{command} --only lunch")
@@ -637,7 +567,7 @@ test "every other refusal comes before that of a file that isn't a show" with sc
 }
 
 test "two runs can replace one show at the same time" with scenarios {
-  with_small_show(() => {
+  with_files(small, () => {
     write_file("blackout", blackout)
     check_concurrent(
       "encode plan reply blackout -o show",
@@ -646,7 +576,6 @@ test "two runs can replace one show at the same time" with scenarios {
   })
 }
 
-// The tests from here on choose cues, and add a cake to that chain.
 const party_cues = """
   cue guests arrive
   set arch #f4a6c0
@@ -679,38 +608,8 @@ const two_dances = """
   set all off
   """
 
-fn with_party(sheet: Str, scene: fn()) {
-  with_example(() => {
-    write_file("plan", small_plan + "fixture cake 000b0007 rgb 1 white\n")
-    write_file("reply", small_reply.replace("ff", "00 00 0001 000b0007\nff"))
-    write_file("cues", sheet)
-    scene()
-  })
-}
-
-// With these options, `encode` prints or saves these messages, and `preview` accepts them.
-fn expect_messages(options: Str, messages: Str) {
-  expected = """
-    // made for: 00a15c01 grb 2, 00c30022 grb 4, 00c30023 brg 4, 000b0007 rgb 1
-    {messages}
-    // end of show: {messages.lines().size} messages
-
-    """
-  expect run_command("encode plan reply cues {options}") == CommandResult { stdout: expected }
-  expect run_command("encode plan reply cues {options} -o show") == CommandResult {}
-  expect read_file("show") == expected
-  expect run_command("preview plan reply show").exit_code == 0
-}
-
-fn expect_refusal(options: Str, refusal: CommandResult) {
-  write_file("show", older_show)
-  expect run_command("encode plan reply cues {options}") == refusal
-  expect run_command("encode plan reply cues {options} -o show") == refusal
-  expect read_file("show") == older_show
-}
-
 test "--to leaves out everything below its cue, even a mode line" with scenarios {
-  with_party(party_cues, () => {
+  with_files(cake_party(party_cues), () => {
     expect_messages(
       "--to toast",
       """
@@ -726,7 +625,7 @@ test "--to leaves out everything below its cue, even a mode line" with scenarios
 
 test "a cue that's missing or ambiguous is refused, and the older show stays" with scenarios {
   option = each("--from", "--to", "--only")
-  with_party(two_dances, () => {
+  with_files(cake_party(two_dances), () => {
     expect_refusal("{option} good", stopped(2, "cues: there's no cue called 'good'"))
     expect_refusal("{option} @2", stopped(2, "cues: no cue begins on line @2"))
     expect_refusal(
@@ -737,7 +636,7 @@ test "a cue that's missing or ambiguous is refused, and the older show stays" wi
 }
 
 test "--from sends every look so far, and then the rest of the show" with scenarios {
-  with_party(party_cues, () => {
+  with_files(cake_party(party_cues), () => {
     expect_messages(
       "--from 'vals  de SOFÍA'",
       """
@@ -753,7 +652,7 @@ test "--from sends every look so far, and then the rest of the show" with scenar
 }
 
 test "--from and --to choose a run of cues" with scenarios {
-  with_party(two_dances, () => {
+  with_files(cake_party(two_dances), () => {
     expect_messages(
       "--from @7 --to cake",
       """
@@ -766,7 +665,7 @@ test "--from and --to choose a run of cues" with scenarios {
 }
 
 test "the first cue is jumped to like any other, and a run may end where it starts" with scenarios {
-  with_party(party_cues, () => {
+  with_files(cake_party(party_cues), () => {
     expect_messages(
       "--from 'guests arrive' --to @1",
       """
@@ -778,7 +677,7 @@ test "the first cue is jumped to like any other, and a run may end where it star
 }
 
 test "a run of cues can't go backward" with scenarios {
-  with_party(party_cues, () => {
+  with_files(cake_party(party_cues), () => {
     expect_refusal(
       "--from cake --to toast",
       stopped(2, "cues: the --to cue, 'toast' (@7), comes before the --from cue, 'cake' (@10)"),
@@ -791,13 +690,13 @@ const arch_is_solid = "cues:14: arch is in solid mode here, which shows one colo
 
 test "a mismatch is reported first, then the sheet, then --from and then --to" with scenarios {
   options = "--to supper --from lunch"
-  with_party(party_cues, () => {
+  with_files(cake_party(party_cues), () => {
     expect_refusal(options, stopped(2, "cues: there's no cue called 'lunch'"))
     write_file("cues", party_cues + unsuitable_cue)
     expect_refusal(options, stopped(2, arch_is_solid))
     write_file("cues", "")
     expect_refusal(options, stopped(2, "cues: the sheet has no cues"))
-    write_file("reply", small_reply)
+    write_file("reply", small.reply)
     mismatch =
       "mismatch at position 4, after table3: the plan has cake (000b0007), but the chain ends"
     expect_refusal(options, stopped(1, mismatch))
@@ -818,7 +717,7 @@ test "--only gives back borrowed modes, though the show ends there" with scenari
     set all off
     """
 
-  with_party(sheet, () => {
+  with_files(cake_party(sheet), () => {
     expect_messages(
       "--only candles",
       """
@@ -831,7 +730,7 @@ test "--only gives back borrowed modes, though the show ends there" with scenari
 }
 
 test "a sheet is refused for a cue that isn't chosen" with scenarios {
-  with_party(party_cues + unsuitable_cue + "cue goodnight\nset all off", () => {
+  with_files(cake_party(party_cues + unsuitable_cue + "cue goodnight\nset all off"), () => {
     expect_refusal("--only toast", stopped(2, arch_is_solid))
     expect_refusal("--only goodnight", stopped(2, arch_is_solid))
   })
@@ -839,7 +738,7 @@ test "a sheet is refused for a cue that isn't chosen" with scenarios {
 
 test "--only can't be given with --from or --to" with scenarios {
   others = each("--from toast", "--to toast", "--from toast --to toast")
-  with_party(party_cues, () => {
+  with_files(cake_party(party_cues), () => {
     expect_refusal(
       "--only toast {others}",
       stopped(2, "--only can't be given with --from or --to (see --help)"),
@@ -852,7 +751,7 @@ fn given_twice(option: Str) -> CommandResult { stopped(2, "{option} was given tw
 test "an option that chooses a cue can't be given twice, even for the same cue" with scenarios {
   option = each("--from", "--to", "--only")
   first = each("@1", "toast")
-  with_party(party_cues, () => {
+  with_files(cake_party(party_cues), () => {
     expect_refusal("{option} {first} {option} toast", given_twice(option))
     expect_refusal("{option}={first} {option}=toast", given_twice(option))
   })
@@ -862,7 +761,7 @@ test "-o can't be given twice, by either of its names" with scenarios {
   first = each("-o", "--out")
   second = each("-o", "--out")
   other = each("new", "newer")
-  with_example(() => {
+  with_files(example, () => {
     expect run_command("encode {first} new plan reply cues {second} {other}")
       == given_twice("--out")
     expect read_file("new") is none and read_file("newer") is none
@@ -870,7 +769,7 @@ test "-o can't be given twice, by either of its names" with scenarios {
 }
 
 test "--hops can't be given twice" with scenarios {
-  with_small_show(() => {
+  with_files(small, () => {
     expect run_command("preview plan reply show --hops --hops") == given_twice("--hops")
     expect run_command("preview --hops plan --hops -- reply show") == given_twice("--hops")
 
@@ -878,15 +777,6 @@ test "--hops can't be given twice" with scenarios {
     write_file("--hops", small_show)
     expect run_command("preview --hops -- plan reply --hops")
       == run_command("preview plan reply show --hops")
-  })
-}
-
-// The tests from here on dim the lights. Both of the members of `tables` hold table3.
-fn with_groups(sheet: Str, scene: fn()) {
-  with_party(sheet, () => {
-    plan_text = read_file("plan") else panic("the party has a plan")
-    write_file("plan", plan_text + "group guests table2 table3\ngroup tables guests table3\n")
-    scene()
   })
 }
 
@@ -902,7 +792,7 @@ test "dim reaches each fixture of a group once, until a later set" with scenario
     set table2 #f4a6c0
     """
 
-  with_groups(sheet, () => {
+  with_files(cake_party(sheet), () => {
     expect_messages(
       "",
       """
@@ -926,7 +816,7 @@ test "dim works in white, solid and pixels modes" with scenarios {
     dim all 50%
     """
 
-  with_groups(sheet, () => {
+  with_files(cake_party(sheet), () => {
     expect_messages(
       "",
       """
@@ -950,7 +840,7 @@ test "a second dim dims the rounded result of the first, and a later set is in f
     set table3 #ffb300
     """
 
-  with_groups(sheet, () => {
+  with_files(cake_party(sheet), () => {
     expect_messages(
       "",
       """
@@ -976,7 +866,7 @@ test "dimmed colors stay from cue to cue, and a fixture that isn't set is left a
     dim all 0%
     """
 
-  with_groups(sheet, () => {
+  with_files(cake_party(sheet), () => {
     expect_messages(
       "",
       """
@@ -1004,14 +894,14 @@ test "a wrong dim line is refused, and the older show stays" with scenarios {
     ),
   )
 
-  with_groups("cue dinner\nset arch #ffb300\n" + ending, () => {
+  with_files(cake_party("cue dinner\nset arch #ffb300\n" + ending), () => {
     expect_refusal("", stopped(2, "cues:{mistake}"))
   })
 }
 
 test "a jump sends the dimmed looks, and a later dim goes on from them" with scenarios {
   sheet = "cue dinner\nset guests #ffb300\ncue toast\ndim all 50%\ncue speech\ndim table3 50%"
-  with_groups(sheet, () => {
+  with_files(cake_party(sheet), () => {
     expect_messages(
       "--from toast",
       """
