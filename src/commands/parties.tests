@@ -115,6 +115,23 @@ pub fn cake_party(cues: Str) -> Files {
   }
 }
 
+// A sheet for that party, with `mode` lines between its cues and below the last.
+pub const cake_cues = """
+  cue guests arrive
+  set arch #f4a6c0
+  set table3 #f4a6c0
+  mode arch pixels
+  cue Vals de Sofía
+  set arch #e0457b #ffb300
+  cue toast
+  set table3 #ffb300
+  mode cake solid
+  cue cake
+  set cake #e0457b
+  mode arch solid
+
+  """
+
 // With these options, `encode` prints or saves these messages for the cake party, and `preview`
 // accepts them.
 pub fn expect_messages(options: Str, messages: Str) {
