@@ -1,4 +1,5 @@
-// These tests run the real main on a simulated machine.
+// Tests `list` and `check`, and then what the commands share: their inputs, their output and the
+// command line. The tests of `encode` and `preview` are in commands/.
 import server/scenarios { CommandResult, read_file, run_command, start_command, write_file }
 import ./commands/parties {
   cake_cues, cake_party, example, example_show, expect_refusal, small, small_show, stopped,

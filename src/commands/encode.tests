@@ -1,8 +1,8 @@
 // Tests the whole show that `encode` writes, and the sheets that it refuses.
 import server/scenarios { CommandResult, read_file, run_command, write_file }
 import ./parties {
-  example, example_made_for, example_show, older_show, stopped, table2_is_missing, unplug_table2,
-  with_files,
+  Files, example, example_made_for, example_show, expect_refusal, stopped, table2_is_missing,
+  unplug_table2, with_files,
 }
 
 test "encode prints the messages, or saves them" with scenarios {
@@ -45,26 +45,15 @@ test "a mismatch is named before the cues are read, and nothing is written" with
 }
 
 test "a mistake in the last cue writes none of them" with scenarios {
-  with_files(example, () => {
-    write_file("show", older_show)
-    write_file("bad", "cue a\nset all off\ncue b\nset arch off #ffffff")
-    refusal =
-      stopped(2, "bad:4: arch is in solid mode here, which shows one color on all its bulbs")
-    expect run_command("encode plan reply bad") == refusal
-    expect run_command("encode plan reply bad -o show") == refusal
-    expect read_file("show") == older_show
-  })
+  sheet = "cue a\nset all off\ncue b\nset arch off #ffffff"
+  mistake = "cues:4: arch is in solid mode here, which shows one color on all its bulbs"
+  with_files(Files { ..example, cues: sheet }, () => expect_refusal("", stopped(2, mistake)))
 }
 
 test "a sheet with no cues is refused, and the older show stays" with scenarios {
   sheet = each("", "// cue toast\n", "color gold #ffb300\nmode arch pixels\n")
-  with_files(example, () => {
-    write_file("show", older_show)
-    write_file("cues", sheet)
-    refusal = stopped(2, "cues: the sheet has no cues")
-    expect run_command("encode plan reply cues") == refusal
-    expect run_command("encode plan reply cues -o show") == refusal
-    expect read_file("show") == older_show
+  with_files(Files { ..example, cues: sheet }, () => {
+    expect_refusal("", stopped(2, "cues: the sheet has no cues"))
   })
 }
 
