@@ -299,20 +299,33 @@ fn with_files(party: Party, sheet: Sheet, scene: fn()) {
   )
 }
 
+// Saves the show with these options, checks its records, and returns the lines between them.
+fn Party.save_show(self, options: Str = "") -> List<Text> {
+  expect run_command("encode plan reply cues {options} -o show") == CommandResult {}
+  show = read_file("show") else panic("the show was saved")
+  lines = show.lines()
+  expect lines[0] == @made_for() and lines.last() == "// end of show: {lines.size - 2} messages"
+  lines[1..lines.size - 1].map(line => "{line}")
+}
+
+// Previews the saved show, which has to be accepted without a warning.
+fn preview_show(options: Str = "") -> Text {
+  outcome = run_command("preview plan reply show {options}")
+  expect outcome.exit_code == 0 and outcome.stderr.is_empty()
+  outcome.stdout
+}
+
 fn check_show(party: Party, steps: [Step]) {
   sheet = write_sheet(party, steps)
   with_files(party, sheet, () => {
-    expect run_command("encode plan reply cues -o show") == CommandResult {}
-    show = read_file("show") else panic("the show was saved")
-    plain = tables(run_command("preview plan reply show").stdout)
-    with_hops = tables(run_command("preview plan reply show --hops").stdout)
+    lines = party.save_show()
+    plain = tables(preview_show())
+    with_hops = tables(preview_show("--hops"))
     count = sheet.history.size
-    lines = show.lines()
-    expect lines.size == count + 2 and plain.size == count and with_hops.size == 2 * count
-    expect lines[0] == party.made_for() and lines[count + 1] == "// end of show: {count} messages"
+    expect lines.size == count and plain.size == count and with_hops.size == 2 * count
 
     var states = party.lamps.map(lamp => State { mode: lamp.actual })
-    for index, line in lines[1..count + 1] {
+    for index, line in lines {
       var message = message_on(line)
       var hop_rows = List<Text>(), mode_rows = List<Text>()
       for at, lamp in party.lamps {
@@ -544,11 +557,7 @@ test "any run of cues leaves the lamps as the whole show would, however they sta
 
 // What `encode` writes between its records with these options. `preview` has to accept the show.
 fn Party.messages(self, options: Str) -> Text {
-  expect run_command("encode plan reply cues {options} -o show") == CommandResult {}
-  outcome = run_command("preview plan reply show")
-  expect outcome.exit_code == 0 and outcome.stderr.is_empty()
-  show = read_file("show") else panic("the show was saved")
-  lines = show.lines()
-  expect lines[0] == @made_for() and lines.last() == "// end of show: {lines.size - 2} messages"
-  lines[1..lines.size - 1].join("\n")
+  lines = @save_show(options)
+  _ = preview_show()
+  lines.join("\n")
 }
