@@ -79,6 +79,13 @@ test "$(sed -n 3p jump)" = '01 00 01 01 d0  // cue 66000'
 sed '1,66002d;$d' show > expected
 sed '1,3d;$d' jump | cmp expected -
 
+# If all 70,000 cues have one name, every one is offered.
+sed 's/^cue .*/cue dance/' cues > dances
+code=0
+"$PROGRAM" encode plan reply dances --from dance 2> err || code=$?
+test "$code" = 2
+test "$(tr ' ' '\n' < err | grep -c '^@[0-9]*$')" = 70000
+
 # A file that's one line of 64 GB is refused without reading it all. It takes no room on the disk.
 dd if=/dev/null of=image bs=1048576 seek=65536 2> /dev/null
 code=0
@@ -86,10 +93,3 @@ timeout 10 "$PROGRAM" encode plan reply cues --only 1 -o image 2> err || code=$?
 rm image
 test "$code" = 2
 grep -q "image isn't a show" err
-
-# If they all have one name, every one is offered.
-sed 's/^cue .*/cue dance/' cues > dances
-code=0
-"$PROGRAM" encode plan reply dances --from dance 2> err || code=$?
-test "$code" = 2
-test "$(tr ' ' '\n' < err | grep -c '^@[0-9]*$')" = 70000

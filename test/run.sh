@@ -18,6 +18,13 @@ expect_text() {
   grep -qF -- "$2" "$1" || { echo "expected '$2' in $1, but got: $(cat "$1")"; exit 1; }
 }
 
+# Runs the program with these arguments and redirections, and checks that the file stays as it was.
+expect_unharmed() {
+  cp "$1" before
+  expect_exit "$2" sh -c "\"\$PROGRAM\" $3"
+  cmp before "$1" || { echo "$3: changed $1"; exit 1; }
+}
+
 example=$(dirname "$0")/../example
 
 expect_exit 0 "$PROGRAM" list "$example/reply.hex"
@@ -72,21 +79,12 @@ cp "$example/plan.txt" plan
 cp "$example/reply.hex" reply
 for command in 'encode plan reply cues' 'preview plan reply show' 'check plan reply' 'list reply'; do
   for input in ${command#* }; do
-    cp "$input" before
     for redirection in '>>' '1<>'; do
-      expect_exit 2 sh -c "\"\$PROGRAM\" $command $redirection $input"
+      expect_unharmed "$input" 2 "$command $redirection $input"
       expect_text err "$input is both an input and the output"
-      cmp before "$input"
     done
   done
 done
-
-# Runs the program with these arguments and redirections, and checks that the file stays as it was.
-expect_unharmed() {
-  cp "$1" before
-  expect_exit "$2" sh -c "\"\$PROGRAM\" $3"
-  cmp before "$1" || { echo "$3: changed $1"; exit 1; }
-}
 
 # Nor does an error land in an input, even one that hasn't been read yet.
 expect_unharmed cues 2 'encode plan reply cues >> cues 2>&1'
