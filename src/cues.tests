@@ -44,9 +44,16 @@ test "the last line for a fixture wins, and only that one has to suit it" {
     == "4: cake has 1 bulb, so it can't show 2 colors"
 }
 
+test "of several patterns that are too long, the lowest is named" {
+  expect complaint("cue a\nset arch red off red off\nset cake red off")
+    == "4: cake has 1 bulb, so it can't show 2 colors"
+  expect complaint("cue a\nset cake red off\nset arch red off red off")
+    == "4: arch has 3 bulbs, so it can't show 4 colors"
+}
+
 test "a set line has to be in a cue" {
   advice = "this 'set' isn't in a cue: a 'cue' line begins one, and a 'mode' line ends it"
-  expect complaint("set all red") == "2: {advice}"
+  expect complaint(each("set all red", "set")) == "2: {advice}"
   expect complaint("cue a\nmode arch solid\nset all red") == "4: {advice}"
 }
 
@@ -99,7 +106,7 @@ test "a pattern that's too long is refused at its own line, even if it's dimmed"
 
 test "a wrong dim line is refused" {
   advice = "this 'dim' isn't in a cue: a 'cue' line begins one, and a 'mode' line ends it"
-  expect complaint("dim all 40%") == "2: {advice}"
+  expect complaint(each("dim all 40%", "dim")) == "2: {advice}"
   expect complaint("cue a\nmode arch solid\ndim all 40%") == "4: {advice}"
   expect complaint("cue a\ndim door 40%") == "3: there's no fixture or group called 'door'"
 

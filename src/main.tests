@@ -2,7 +2,7 @@
 // command line. The tests of `encode` and `preview` are in commands/.
 import server/scenarios { CommandResult, read_file, run_command, start_command, write_file }
 import ./commands/parties {
-  cake_cues, cake_party, example, example_show, expect_refusal, small, small_show, stopped,
+  Files, cake_cues, cake_party, example, example_show, expect_refusal, small, small_show, stopped,
   table2_is_missing, unplug_table2, with_files,
 }
 
@@ -23,12 +23,40 @@ test "list prints the chain as a plan would have it" with scenarios {
   })
 }
 
+test "list lines up counts of bulbs that have several digits" with scenarios {
+  reply = "03\n02 02 012c 00a15c01\n04 01 0004 00c30023\n00 00 0001 000b0007\nff\n"
+  with_files(Files { ..small, reply }, () => {
+    expect run_command("list reply") == CommandResult {
+      stdout: """
+        fixture  light1  00a15c01  grb  300  pixels
+        fixture  light2  00c30023  brg    4  solid
+        fixture  light3  000b0007  rgb    1  white
+
+        """,
+    }
+  })
+}
+
 test "check says whether the chain matches the plan" with scenarios {
   with_files(example, () => {
     expect run_command("check plan reply")
       == CommandResult { stdout: "The chain matches the plan: 7 fixtures.\n" }
     unplug_table2()
     expect run_command("check plan reply") == stopped(1, table2_is_missing)
+  })
+}
+
+test "check ignores modes, and names a wrong color order before a missing fixture" with scenarios {
+  with_files(small, () => {
+    write_file("reply", "03\n02 02 0002 00a15c01\n02 00 0004 00c30022\n04 01 0004 00c30023\nff\n")
+    expect run_command("check plan reply")
+      == CommandResult { stdout: "The chain matches the plan: 3 fixtures.\n" }
+
+    write_file("reply", "03\n02 01 0002 00a15c01\n00 01 0004 00c30022\nff\n")
+    expect run_command("check plan reply") == stopped(
+      1,
+      "mismatch at position 2, after arch: table2 is planned as grb, but its color order is rgb",
+    )
   })
 }
 

@@ -1,6 +1,6 @@
 // Tests the messages that `dim` lines give.
-import server/scenarios
-import ./parties { cake_party, expect_messages, expect_refusal, stopped, with_files }
+import server/scenarios { CommandResult, run_command }
+import ./parties { Files, cake_party, expect_messages, expect_refusal, small, stopped, with_files }
 
 test "dim reaches each fixture of a group once, until a later set" with scenarios {
   sheet = """
@@ -101,6 +101,47 @@ test "dimmed colors stay from cue to cue, and a fixture that isn't set is left a
         """,
     )
   })
+}
+
+test "a pattern that doesn't suit is allowed if it's replaced, or dimmed to black" with scenarios {
+  sheet = """
+    color Rosé #e0457b
+    cue dinner
+    set all ROSÉ off #ffb300
+    set arch rosé
+    dim guests 0%
+    cue toast
+    set arch #e0457b
+    """
+
+  with_files(Files { ..small, cues: sheet }, () => {
+    expect run_command("encode plan reply cues") == CommandResult {
+      stdout: """
+        // made for: 00a15c01 grb 2, 00c30022 grb 4, 00c30023 brg 4
+        02 00 01 00 01 00 01  // opening modes
+        01 00 45 e0 7b 00 00 00 00 00 00 00 00  // cue dinner
+        01  // cue toast
+        // end of show: 3 messages
+
+        """,
+    }
+  })
+}
+
+test "kept colors that the mode can't carry are refused at their last dim" with scenarios {
+  sheet = """
+    mode arch pixels
+    cue waltz
+    set arch #e0457b #ffb300
+    mode arch solid
+    cue toast
+    dim all 50%
+    dim arch 100%
+    dim guests 40%
+    """
+
+  mistake = "cues:7: arch is in solid mode here, which shows one color on all its bulbs"
+  with_files(Files { ..small, cues: sheet }, () => expect_refusal("", stopped(2, mistake)))
 }
 
 test "a wrong dim line is refused, and the older show stays" with scenarios {

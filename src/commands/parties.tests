@@ -69,6 +69,7 @@ pub const small = Files {
     fixture arch 00a15c01 grb 2 solid
     fixture table2 00c30022 grb 4 solid
     fixture table3 00c30023 brg 4 solid
+    group guests table2 table3
     """,
   reply: "03\n02 01 0002 00a15c01\n02 01 0004 00c30022\n04 01 0004 00c30023\nff\n",
   cues: "cue guests arrive\nset all #f4a6c0\ncue toast\nset table3 #ffb300\n",

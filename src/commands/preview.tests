@@ -1,7 +1,7 @@
 // Tests `preview`: first what it prints, and then its checks of a show's records.
 import server/scenarios { CommandResult, run_command, start_command, write_file }
 import ./parties {
-  example, example_made_for, example_show, small, small_show, stopped, swap_tables,
+  Files, example, example_made_for, example_show, small, small_show, stopped, swap_tables,
   table2_is_missing, unplug_table2, with_files,
 }
 
@@ -70,6 +70,30 @@ test "--hops follows a message down the chain" with scenarios {
   })
 }
 
+test "--hops prints a message's hops above its lights" with scenarios {
+  show = """
+    // made for: 00a15c01 grb 2, 00c30022 grb 4, 00c30023 brg 4
+    01 02 00 00 ff b3  // cue toast
+    // end of show: 1 message
+    """
+
+  with_files(Files { ..small, show }, () => {
+    expect run_command("preview plan reply show --hops") == CommandResult {
+      stdout: """
+        Frame on line 2: cue toast
+          arch    skips           forwards 01 01 00 00 ff b3
+          table2  skips           forwards 01 00 00 ff b3
+          table3  takes 00 ff b3  forwards 01
+
+          arch    solid  skipped  not set yet
+          table2  solid  skipped  not set yet
+          table3  solid  set      #ffb300
+
+        """,
+    }
+  })
+}
+
 test "preview stops at the first wrong message" with scenarios {
   with_files(example, () => {
     write_file("show", "02 00 02\n01 00 010203\n01")
@@ -77,6 +101,24 @@ test "preview stops at the first wrong message" with scenarios {
       exit_code: 2,
       stderr: "{no_records}partylights: show:2: arch takes 36 bytes, but gets 3\n",
       stdout: "Setup on line 1\n  arch  pixels  now takes 36 bytes\n",
+    }
+  })
+}
+
+test "preview stops at a wrong message even if the records are right" with scenarios {
+  show = """
+    // made for: 00a15c01 grb 2, 00c30022 grb 4, 00c30023 brg 4
+    02 00 02  // mode arch pixels
+    01 00 45 e0 7b  // cue waltz
+    01  // cue toast
+    // end of show: 3 messages
+    """
+
+  with_files(Files { ..small, show }, () => {
+    expect run_command("preview plan reply show") == CommandResult {
+      exit_code: 2,
+      stderr: "partylights: show:3: arch takes 6 bytes, but gets 3\n",
+      stdout: "Setup on line 2: mode arch pixels\n  arch  pixels  now takes 6 bytes\n",
     }
   })
 }
