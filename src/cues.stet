@@ -1,11 +1,9 @@
-// Reads the cue sheet, and works out which color each cue gives each bulb.
+// The steps of a cue sheet, and which color each cue gives each bulb.
 
-import codec
-import unicode
 import ./chain { Fixture, Lights }
 import ./fixture { Bulbs, Color, Mode, Percent }
-import ./plan { Plan, Planned, parse_mode }
-import ./source { Line }
+import ./plan { Plan, Planned }
+import ./source
 
 pub type Step = cue(Cue) | setup(Setup)
 
@@ -21,42 +19,6 @@ pub type Action = set(Pattern) | dim(Percent)
 
 // A `mode` line.
 pub data Setup { target: Text, positions: [Size], mode: Mode }
-
-// The named colors, by their `name_key`.
-type Palette { colors: Map<Text, Color> }
-
-pub fn parse(text: Str, plan: Plan) -> List<Step> {
-  var steps = List<Step>(), palette = Palette.new()
-  for line in source.lines(text) {
-    match line.words[0] {
-      "color" => palette.define(line)
-      "mode" => steps.push(:setup(parse_setup(line, plan)))
-      "cue" => {
-        if line.words.size < 2 { fail line.mistake("expected 'cue NAME'") }
-        steps.push(:cue(Cue { line: line.number, name: line.words[1..].join(" ") }))
-      }
-      "set" | "dim" => {
-        // A frame is read in one set of modes, so a mode line can't be inside a cue.
-        if edit steps.last() is some(:cue(cue)) {
-          cue.settings.push(parse_setting(line, plan, palette))
-        } else {
-          fail line.mistake(
-            "this '{line.words[0]}' isn't in a cue: a 'cue' line begins one, and a 'mode' line ends it"
-          )
-        }
-      }
-      else => fail line.mistake(
-        "expected 'color', 'cue', 'set', 'dim' or 'mode', but found '{line.words[0]}'"
-      )
-    }
-  }
-
-  if not steps.any(step => step is :cue(_)) {
-    fail source.Mistake { line: none, message: "the sheet has no cues" }
-  }
-
-  steps
-}
 
 // The colors that the cue gives each fixture, when `fixtures` is the chain as it finds it.
 pub fn Cue.wanted(self, plan: Plan, fixtures: [Fixture]) -> List<Lights> {
@@ -198,62 +160,6 @@ fn colors_for(planned: Planned, pattern: Pattern, line: Int) -> List<Color> {
   }
 
   List.filled_by(bulbs, bulb => pattern[bulb % pattern.size])
-}
-
-fn parse_setup(line: Line, plan: Plan) -> Setup {
-  from plan
-
-  [_, target, mode] = line.words else fail line.mistake("expected 'mode TARGET MODE'")
-  Setup { target, positions: plan.positions(line, target), mode: parse_mode(line, mode) }
-}
-
-fn parse_setting(line: Line, plan: Plan, palette: Palette) -> Setting {
-  from plan
-
-  if line.words[0] == "dim" { return parse_dim(line, plan) }
-  if line.words.size < 3 { fail line.mistake("expected 'set TARGET COLOR...'") }
-  positions = plan.positions(line, line.words[1])
-  Setting {
-    line: line.number,
-    positions,
-    action: :set(line.words[2..].map(word => palette.color(line, word))),
-  }
-}
-
-fn parse_dim(line: Line, plan: Plan) -> Setting {
-  from plan
-
-  [_, target, word] = line.words else fail line.mistake("expected 'dim TARGET PERCENT%'")
-  positions = plan.positions(line, target)
-  percent = parse_percent(word)
-    else fail line.mistake("'{word}' isn't a percentage: expected a whole one from 0% to 100%")
-  Setting { line: line.number, positions, action: :dim(percent) }
-}
-
-fn parse_percent(word: Str) -> Percent? {
-  digits = try word.strip_suffix("%")
-  Percent.of(try digits.parse_digits(10))
-}
-
-fn Palette.new() -> Palette { Palette { colors: Map.of_pairs([("off", fixture.off)]) } }
-
-fn Palette.define(edit self, line: Line) {
-  [_, name, value] = line.words else fail line.mistake("expected 'color NAME #RRGGBB'")
-  key = unicode.name_key(name)
-  if name.starts_with("#") { fail line.mistake("a color's name can't begin with #") }
-  if @colors.has(key) { fail line.mistake("there's already a color called '{name}'") }
-  @colors[key] = @color(line, value)
-}
-
-fn Palette.color(self, line: Line, word: Str) -> Color {
-  digits = word.strip_prefix("#") else {
-    return @colors.get(unicode.name_key(word))
-      else fail line.mistake("there's no color called '{word}' above this line")
-  }
-
-  some([red, green, blue]) = codec.from_hex(digits)
-    else fail line.mistake("'{word}' isn't a color: expected # and 6 hex digits")
-  Color { red, green, blue }
 }
 
 // A `dim` line makes no bulb brighter, leaves a fixture that hasn't been set alone, and changes

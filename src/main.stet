@@ -4,7 +4,7 @@ part files
 import cli
 import io
 import terminal
-import ./cues
+import ./cue_sheet
 import ./discovery
 import ./excerpt
 import ./plan
@@ -116,7 +116,7 @@ fn load_rig(plan_file: cli.File, reply: cli.File) -> Rig {
 fn encode(matched: Rig, sheet: cli.File, options: Encode) -> List<show.Message> {
   first = options.only else options.from
   last = options.only else options.to
-  load(sheet, text => excerpt.encode(matched, cues.parse(text, matched.plan), first, last))
+  load(sheet, text => excerpt.encode(matched, cue_sheet.parse(text, matched.plan), first, last))
 }
 
 // Refuses a show that's damaged, or was made for another chain. `text` is what `file` holds.
@@ -162,7 +162,7 @@ claim before rig.verify(planned, found) {
 }
 
 claim before show.encode(_, steps) {
-  any cues.parse returned parsed { parsed == steps }
+  any cue_sheet.parse returned parsed { parsed == steps }
 }
 
 // A sheet with no cues is never encoded, so it can't replace a good show.

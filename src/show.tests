@@ -1,3 +1,4 @@
+import ./cue_sheet
 import ./plan as plans
 import ./rig as rigs
 
@@ -6,7 +7,7 @@ fn show_for(sheet: Str) -> Text {
   planned = plans.parse("fixture arch 00000001 grb 2 solid\nfixture cake 00000002 rgb 1 white")
   found = planned.fixtures.map(each_one => Fixture { hardware: each_one.hardware, mode: :white })
   rig = rigs.verify(planned, found)
-  to_text(rig, encode(rig, cues.parse(sheet, rig.plan)))
+  to_text(rig, encode(rig, cue_sheet.parse(sheet, rig.plan)))
 }
 
 const first_lines =

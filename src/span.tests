@@ -1,3 +1,4 @@
+import ./cue_sheet
 import ./plan as plans
 
 const sheet = """
@@ -18,7 +19,7 @@ const sheet = """
 // The line of the cue that's found, or why none is.
 fn lookup(typed: Str) -> Text {
   plan = plans.parse("fixture arch 00000001 rgb 3 solid")
-  steps = cues.parse(sheet, plan)
+  steps = cue_sheet.parse(sheet, plan)
   chosen = find(steps, typed) catch mistake { return mistake.message }
   "line {chosen.line}"
 }
