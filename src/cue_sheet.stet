@@ -2,7 +2,7 @@
 
 import codec
 import unicode
-import ./cues { Cue, Setting, Setup, Step }
+import ./cues { Cue, Instruction, ModeChange, Step }
 import ./fixture { Color, Percent }
 import ./plan { Plan, parse_mode }
 import ./source { Line }
@@ -15,21 +15,13 @@ pub fn parse(text: Str, plan: Plan) -> List<Step> {
   for line in source.lines(text) {
     match line.words[0] {
       "color" => palette.define(line)
-      "mode" => steps.push(:setup(parse_setup(line, plan)))
+      "mode" => steps.push(:mode_change(parse_mode_change(line, plan)))
       "cue" => {
         if line.words.size < 2 { fail line.mistake("expected 'cue NAME'") }
         steps.push(:cue(Cue { line: line.number, name: line.words[1..].join(" ") }))
       }
-      "set" | "dim" => {
-        // A frame is read in one set of modes, so a mode line can't be inside a cue.
-        if edit steps.last() is some(:cue(cue)) {
-          cue.settings.push(parse_setting(line, plan, palette))
-        } else {
-          fail line.mistake(
-            "this '{line.words[0]}' isn't in a cue: a 'cue' line begins one, and a 'mode' line ends it"
-          )
-        }
-      }
+      "set" => open_cue(edit steps, line).instructions.push(parse_set(line, plan, palette))
+      "dim" => open_cue(edit steps, line).instructions.push(parse_dim(line, plan))
       else => fail line.mistake(
         "expected 'color', 'cue', 'set', 'dim' or 'mode', but found '{line.words[0]}'"
       )
@@ -43,34 +35,41 @@ pub fn parse(text: Str, plan: Plan) -> List<Step> {
   steps
 }
 
-fn parse_setup(line: Line, plan: Plan) -> Setup {
+// The cue that this line is in. A frame is read in one set of modes, so a `mode` line ends a cue.
+fn open_cue(edit steps: List<Step>, line: Line) -> edit Cue fails source.Mistake {
+  some(:cue(cue)) = edit steps.last() else fail line.mistake(
+    "this '{line.words[0]}' isn't in a cue: a 'cue' line begins one, and a 'mode' line ends it"
+  )
+  cue
+}
+
+fn parse_mode_change(line: Line, plan: Plan) -> ModeChange {
   from plan
 
   [_, target, mode] = line.words else fail line.mistake("expected 'mode TARGET MODE'")
-  Setup { target, positions: plan.positions(line, target), mode: parse_mode(line, mode) }
+  ModeChange { target, positions: plan.positions(line, target), mode: parse_mode(line, mode) }
 }
 
-fn parse_setting(line: Line, plan: Plan, palette: Palette) -> Setting {
+fn parse_set(line: Line, plan: Plan, palette: Palette) -> Instruction {
   from plan
 
-  if line.words[0] == "dim" { return parse_dim(line, plan) }
   if line.words.size < 3 { fail line.mistake("expected 'set TARGET COLOR...'") }
   positions = plan.positions(line, line.words[1])
-  Setting {
+  Instruction {
     line: line.number,
     positions,
     action: :set(line.words[2..].map(word => palette.color(line, word))),
   }
 }
 
-fn parse_dim(line: Line, plan: Plan) -> Setting {
+fn parse_dim(line: Line, plan: Plan) -> Instruction {
   from plan
 
   [_, target, word] = line.words else fail line.mistake("expected 'dim TARGET PERCENT%'")
   positions = plan.positions(line, target)
   percent = parse_percent(word)
     else fail line.mistake("'{word}' isn't a percentage: expected a whole one from 0% to 100%")
-  Setting { line: line.number, positions, action: :dim(percent) }
+  Instruction { line: line.number, positions, action: :dim(percent) }
 }
 
 fn parse_percent(word: Str) -> Percent? {

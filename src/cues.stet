@@ -5,20 +5,20 @@ import ./fixture { Bulbs, Color, Mode, Percent }
 import ./plan { Plan, Planned }
 import ./source
 
-pub type Step = cue(Cue) | setup(Setup)
+pub type Step = cue(Cue) | mode_change(ModeChange)
 
-pub data Cue { line: Int, name: Text, settings: List<Setting> = [] }
+pub data Cue { line: Int, name: Text, instructions: List<Instruction> = [] }
 
 // Colors that repeat along a fixture's bulbs.
 pub type Pattern = List<Color> where it.size > 0
 
-// A `set` or `dim` line.
-pub data Setting { line: Int, positions: [Size], action: Action }
+// A line inside a cue, which changes the colors of the fixtures at `positions`.
+pub data Instruction { line: Int, positions: [Size], action: Action }
 
 pub type Action = set(Pattern) | dim(Percent)
 
-// A `mode` line.
-pub data Setup { target: Text, positions: [Size], mode: Mode }
+// A `mode` line, which stands between cues.
+pub data ModeChange { target: Text, positions: [Size], mode: Mode }
 
 // The colors that the cue gives each fixture, when `fixtures` is the chain as it finds it.
 pub fn Cue.wanted(self, plan: Plan, fixtures: [Fixture]) -> List<Lights> {
@@ -34,7 +34,7 @@ pub fn Cue.wanted(self, plan: Plan, fixtures: [Fixture]) -> List<Lights> {
   claim succeeds == every at, planned in plan.fixtures { @fits(at, planned.hardware.bulbs) }
 
   var wanted = @colors_set(plan)
-  if @settings.any(setting => setting.action is :dim(_)) {
+  if @instructions.any(instruction => instruction.action is :dim(_)) {
     @dim(edit wanted, fixtures)
   } else {
     prove every at, planned in plan.fixtures {
@@ -57,29 +57,29 @@ fn Cue.colors_set(self, plan: Plan) -> List<Lights> {
   claim succeeds == every at, planned in plan.fixtures { @fits(at, planned.hardware.bulbs) }
 
   var wanted = List<Lights>.filled(plan.fixtures.size, none)
-  for index, setting in reverse @settings {
+  for index, instruction in reverse @instructions {
     invariant every at, planned in plan.fixtures {
       if wanted[at] is none {
-        every later in index..@settings.size { not @settings[later].sets(at) }
+        every later in index..@instructions.size { not @instructions[later].sets(at) }
       } else {
         wanted[at] == @set_at(at, planned.hardware.bulbs) and @fits(at, planned.hardware.bulbs)
       }
     }
 
-    :set(pattern) = setting.action else continue
-    for done, position in setting.positions {
+    :set(pattern) = instruction.action else continue
+    for done, position in instruction.positions {
       // Lines are read from the last, so a fixture has its winning colors as soon as it has any.
       invariant every at, planned in plan.fixtures {
         if wanted[at] is none {
-          (every later in index + 1..@settings.size { not @settings[later].sets(at) })
-            and every earlier in 0..done { setting.positions[earlier] != at }
+          (every later in index + 1..@instructions.size { not @instructions[later].sets(at) })
+            and every earlier in 0..done { instruction.positions[earlier] != at }
         } else {
           wanted[at] == @set_at(at, planned.hardware.bulbs) and @fits(at, planned.hardware.bulbs)
         }
       }
 
       if wanted[position] is none {
-        wanted[position] = colors_for(plan.fixtures[position], pattern, setting.line)
+        wanted[position] = colors_for(plan.fixtures[position], pattern, instruction.line)
       }
     }
   }
@@ -96,20 +96,20 @@ fn Cue.dim(self, edit wanted: [Lights], fixtures: [Fixture]) {
 
   // For each fixture, how many of the cue's lines its wanted colors already account for.
   var counted = @lines_through_last_set(wanted.size)
-  for index, setting in @settings {
+  for index, instruction in @instructions {
     invariant every at in 0..fixtures.size { @has_no_set_from(counted[at], at) }
     invariant every at, one in fixtures {
       wanted[at] == @given(max(counted[at], index), at, one.hardware.bulbs, one.lights)
     }
 
-    :dim(percent) = setting.action else continue
-    for done, position in setting.positions {
+    :dim(percent) = instruction.action else continue
+    for done, position in instruction.positions {
       invariant every at in 0..fixtures.size { @has_no_set_from(counted[at], at) }
       invariant every at, one in fixtures {
         wanted[at] == @given(max(counted[at], index), at, one.hardware.bulbs, one.lights)
       }
 
-      invariant every earlier in 0..done { counted[setting.positions[earlier]] > index }
+      invariant every earlier in 0..done { counted[instruction.positions[earlier]] > index }
 
       if counted[position] <= index {
         if wanted[position] is none { wanted[position] = fixtures[position].lights }
@@ -123,13 +123,13 @@ fn Cue.dim(self, edit wanted: [Lights], fixtures: [Fixture]) {
 // For each fixture, how many lines the cue has through its last `set`, or 0 if it has none.
 fn Cue.lines_through_last_set(self, fixture_count: Size) -> List<Int> {
   claim result.size == fixture_count and every at, count in result {
-    @has_no_set_from(count, at) and (count == 0 or @settings[count - 1].sets(at))
+    @has_no_set_from(count, at) and (count == 0 or @instructions[count - 1].sets(at))
   }
 
   var counts = List.filled(fixture_count, 0)
-  for index, setting in @settings {
-    if setting.action is :set(_) {
-      for position in setting.positions { counts[position] = index + 1 }
+  for index, instruction in @instructions {
+    if instruction.action is :set(_) {
+      for position in instruction.positions { counts[position] = index + 1 }
     }
   }
 
@@ -148,8 +148,9 @@ fn dim_bulbs(edit lights: Lights, percent: Percent) {
 // The line to blame if this fixture's mode can't carry its colors. Dimming keeps a gray gray and
 // equal bulbs equal, so a `dim` is only at fault if the cue has no `set` for the fixture.
 pub fn Cue.line_for(self, position: Int) -> Int? {
-  naming = @settings.filter(setting => setting.positions.any(named => named == position))
-  naming.last_where(setting => setting.action is :set(_))?.line else naming.last()?.line
+  naming =
+    @instructions.filter(instruction => instruction.positions.any(named => named == position))
+  naming.last_where(instruction => instruction.action is :set(_))?.line else naming.last()?.line
 }
 
 fn colors_for(planned: Planned, pattern: Pattern, line: Int) -> List<Color> {
@@ -165,25 +166,25 @@ fn colors_for(planned: Planned, pattern: Pattern, line: Int) -> List<Color> {
 // A `dim` line makes no bulb brighter, leaves a fixture that hasn't been set alone, and changes
 // none outside its target.
 pub proof fn dim_only_darkens_its_target(cue: Cue, index: Int, position: Int, one: Fixture) {
-  require 0 <= index < cue.settings.size, cue.settings[index].action is :dim(_)
+  require 0 <= index < cue.instructions.size, cue.instructions[index].action is :dim(_)
 
   spec before = cue.given(index, position, one.hardware.bulbs, one.lights) else one.lights
   spec after = cue.given(index + 1, position, one.hardware.bulbs, one.lights) else one.lights
   claim is_no_brighter(after, before)
-  claim if not cue.settings[index].names(position) { after == before }
+  claim if not cue.instructions[index].names(position) { after == before }
 }
 
 // If none of a cue's `dim` lines names a fixture, it gets just the colors of its last `set`.
 pub proof fn undimmed_is_as_set(cue: Cue, position: Int, bulbs: Bulbs, kept: Lights) {
-  require every setting in cue.settings {
-    if setting.action is :dim(_) { not setting.names(position) }
+  require every instruction in cue.instructions {
+    if instruction.action is :dim(_) { not instruction.names(position) }
   }
 
   claim cue.colors_at(position, bulbs, kept) == cue.set_at(position, bulbs)
 
-  last = cue.settings.find_last_where(setting => setting.sets(position))
+  last = cue.instructions.find_last_where(instruction => instruction.sets(position))
   count = if last is some(index) { index + 1 } else { 0 }
-  other_lines_change_nothing(cue, count, cue.settings.size, position, bulbs, kept)
+  other_lines_change_nothing(cue, count, cue.instructions.size, position, bulbs, kept)
 }
 
 proof fn other_lines_change_nothing(
@@ -194,8 +195,8 @@ proof fn other_lines_change_nothing(
   bulbs: Bulbs,
   kept: Lights,
 ) {
-  require 0 <= start <= end <= cue.settings.size
-  require every index in start..end { not cue.settings[index].names(position) }
+  require 0 <= start <= end <= cue.instructions.size
+  require every index in start..end { not cue.instructions[index].names(position) }
   decreases end
 
   claim cue.given(end, position, bulbs, kept) == cue.given(start, position, bulbs, kept)
@@ -210,7 +211,7 @@ proof fn other_lines_change_nothing(
 // What the cue gives each bulb of a fixture that had the lights `kept`, or none if it gives
 // nothing.
 pub spec fn Cue.colors_at(self, position: Int, bulbs: Bulbs, kept: Lights) -> Lights {
-  @given(@settings.size, position, bulbs, kept)
+  @given(@instructions.size, position, bulbs, kept)
 }
 
 // The same for the cue's first `count` lines.
@@ -220,11 +221,11 @@ spec fn Cue.given(self, count: Int, position: Int, bulbs: Bulbs, kept: Lights) -
     colors.size == bulbs or (kept is some(before) and colors.size == before.size)
   }
 
-  if not 0 < count <= @settings.size { return none }
+  if not 0 < count <= @instructions.size { return none }
   above = @given(count - 1, position, bulbs, kept)
-  setting = @settings[count - 1]
-  if not setting.names(position) { return above }
-  match setting.action {
+  instruction = @instructions[count - 1]
+  if not instruction.names(position) { return above }
+  match instruction.action {
     :set(pattern) => range_list(0, bulbs).map(bulb => pattern[bulb % pattern.size])
     :dim(percent) => dimmed(above else kept, percent)
   }
@@ -248,19 +249,19 @@ spec fn Cue.set_at(self, position: Int, bulbs: Bulbs) -> Lights {
 }
 
 spec fn Cue.has_no_set_from(self, start: Int, position: Int) -> Bool {
-  0 <= start <= @settings.size
-    and every later in start..@settings.size { not @settings[later].sets(position) }
+  0 <= start <= @instructions.size
+    and every later in start..@instructions.size { not @instructions[later].sets(position) }
 }
 
-spec fn Setting.names(self, position: Int) -> Bool {
+spec fn Instruction.names(self, position: Int) -> Bool {
   any named in @positions { named == position }
 }
 
-spec fn Setting.sets(self, position: Int) -> Bool { @action is :set(_) and @names(position) }
+spec fn Instruction.sets(self, position: Int) -> Bool { @action is :set(_) and @names(position) }
 
 // The pattern on the last `set` line that names this fixture, if any does.
 spec fn Cue.pattern_at(self, position: Int) -> Pattern? {
-  last = try @settings.last_where(setting => setting.sets(position))
+  last = try @instructions.last_where(instruction => instruction.sets(position))
   if last.action is :set(pattern) { pattern } else { none }
 }
 

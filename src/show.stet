@@ -2,7 +2,7 @@
 
 import ./chain { Fixture, brings, laid_over, leads }
 import ./compose
-import ./cues { Cue, Setup, Step }
+import ./cues { Cue, ModeChange, Step }
 import ./fixture { Mode }
 import ./plan { Plan }
 import ./records
@@ -62,7 +62,7 @@ fn message_for(plan: Plan, fixtures: [Fixture], step: Step) -> Message {
 
   match step {
     :cue(cue) => frame(plan, fixtures, cue)
-    :setup(change) => setup(plan, change)
+    :mode_change(change) => setup(plan, change)
   }
 }
 
@@ -95,10 +95,10 @@ fn opening(plan: Plan) -> Message {
   Message { bytes: compose.setup(modes), label: "opening modes" }
 }
 
-fn setup(plan: Plan, change: Setup) -> Message {
+fn setup(plan: Plan, change: ModeChange) -> Message {
   claim every fixtures: [Fixture] {
     if fixtures.size == plan.fixtures.size {
-      leads(fixtures, result.bytes, after_setup(fixtures, change))
+      leads(fixtures, result.bytes, after_mode_change(fixtures, change))
     }
   }
 
@@ -106,7 +106,7 @@ fn setup(plan: Plan, change: Setup) -> Message {
   for position in change.positions { modes[position] = change.mode }
   prove every fixtures: [Fixture] {
     if fixtures.size == plan.fixtures.size {
-      compose.with_modes(fixtures, modes) == after_setup(fixtures, change)
+      compose.with_modes(fixtures, modes) == after_mode_change(fixtures, change)
     }
   }
 
@@ -206,7 +206,7 @@ spec fn opened(plan: Plan, fixtures: [Fixture]) -> [Fixture] {
 spec fn after_step(fixtures: [Fixture], step: Step) -> [Fixture] {
   match step {
     :cue(cue) => after_cue(fixtures, cue)
-    :setup(change) => after_setup(fixtures, change)
+    :mode_change(change) => after_mode_change(fixtures, change)
   }
 }
 
@@ -222,7 +222,7 @@ spec fn after_cue(fixtures: [Fixture], cue: Cue) -> [Fixture] {
 }
 
 // A mode line changes the modes of the fixtures that it names, and nothing else.
-spec fn after_setup(fixtures: [Fixture], change: Setup) -> [Fixture] {
+spec fn after_mode_change(fixtures: [Fixture], change: ModeChange) -> [Fixture] {
   range_list(0, fixtures.size).map(at => {
     is_named = any position in change.positions { position == at }
     if is_named { Fixture { ..fixtures[at], mode: change.mode } } else { fixtures[at] }
