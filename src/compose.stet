@@ -37,6 +37,7 @@ fn frame_portions(fixtures: [Fixture], wanted: [Lights]) -> List<wire.Portion> {
   }
 
   var portions = List<wire.Portion>()
+  portions.reserve(fixtures.size)
   for position, fixture in fixtures {
     if wanted[position] is some(colors) and not fixture.hardware.can_show(fixture.mode, colors) {
       fail CannotShow { position }

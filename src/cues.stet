@@ -20,120 +20,119 @@ pub type Action = set(Pattern) | dim(Percent)
 // A `mode` line, which stands between cues.
 pub data ModeChange { target: Text, positions: [Size], mode: Mode }
 
-// The colors that the cue gives each fixture, when `fixtures` is the chain as it finds it.
-pub fn Cue.wanted(self, plan: Plan, fixtures: [Fixture]) -> List<Lights> {
+// What a cue asks of the chain. Each list has an entry for each fixture.
+pub data Wanted { lights: List<Lights>, origins: List<Origin> }
+
+// Which of a cue's lines a fixture's wanted lights come from. Each count starts at the cue's top.
+type Origin {
+  through_set: Size = 0,  // The lines through the fixture's last `set`, or 0 if it has none.
+  counted: Size = 0,      // The lines that its lights account for, with any `dim` below that.
+}
+
+// What the cue gives each fixture, when `fixtures` is the chain as it finds it. A `set` replaces
+// all that's above it, so only a fixture's last is worked out, and then dimmed by the lines below.
+pub fn Cue.wanted(self, plan: Plan, fixtures: [Fixture]) -> Wanted {
   proved require fixtures.size == plan.fixtures.size
     and every at, planned in plan.fixtures { fixtures[at].hardware == planned.hardware }
 
   claim if succeeds {
-    result.size == plan.fixtures.size and every at, planned in plan.fixtures {
-      result[at] == @colors_at(at, planned.hardware.bulbs, fixtures[at].lights)
+    result.lights.size == plan.fixtures.size and every at, planned in plan.fixtures {
+      result.lights[at] == @colors_at(at, planned.hardware.bulbs, fixtures[at].lights)
     }
   }
 
   claim succeeds == every at, planned in plan.fixtures { @fits(at, planned.hardware.bulbs) }
 
-  var wanted = @colors_set(plan)
-  if @instructions.any(instruction => instruction.action is :dim(_)) {
-    @dim(edit wanted, fixtures)
-  } else {
-    prove every at, planned in plan.fixtures {
-      wanted[at] == @colors_at(at, planned.hardware.bulbs, fixtures[at].lights)
-    } by {
-      undimmed_is_as_set(self, at, planned.hardware.bulbs, fixtures[at].lights)
-    }
-  }
-
+  var wanted = @last_sets(plan)
+  @apply_dims(edit wanted.lights, edit wanted.origins, fixtures)
   wanted
 }
 
-// The colors from the `set` lines alone. Where several name a fixture, the last wins.
-fn Cue.colors_set(self, plan: Plan) -> List<Lights> {
+// Finds each fixture's last `set`, and gives it that line's colors.
+fn Cue.last_sets(self, plan: Plan) -> Wanted {
   claim if succeeds {
-    result.size == plan.fixtures.size
-      and every at, planned in plan.fixtures { result[at] == @set_at(at, planned.hardware.bulbs) }
+    result.lights.size == plan.fixtures.size
+      and result.origins.size == plan.fixtures.size
+      and (every at, planned in plan.fixtures {
+        result.lights[at] == @set_at(at, planned.hardware.bulbs)
+      })
+      and every at, origin in result.origins { @is_last_set(origin, at) }
   }
 
   claim succeeds == every at, planned in plan.fixtures { @fits(at, planned.hardware.bulbs) }
 
-  var wanted = List<Lights>.filled(plan.fixtures.size, none)
+  var lights = List<Lights>.filled(plan.fixtures.size, none)
+  var origins = List.filled(plan.fixtures.size, Origin {})
   for index, instruction in reverse @instructions {
     invariant every at, planned in plan.fixtures {
-      if wanted[at] is none {
+      if lights[at] is none {
         every later in index..@instructions.size { not @instructions[later].sets(at) }
       } else {
-        wanted[at] == @set_at(at, planned.hardware.bulbs) and @fits(at, planned.hardware.bulbs)
+        lights[at] == @set_at(at, planned.hardware.bulbs) and @fits(at, planned.hardware.bulbs)
       }
+    }
+
+    invariant every at, origin in origins {
+      if lights[at] is none { origin == Origin {} } else { @is_last_set(origin, at) }
     }
 
     :set(pattern) = instruction.action else continue
     for done, position in instruction.positions {
       // Lines are read from the last, so a fixture has its winning colors as soon as it has any.
       invariant every at, planned in plan.fixtures {
-        if wanted[at] is none {
+        if lights[at] is none {
           (every later in index + 1..@instructions.size { not @instructions[later].sets(at) })
             and every earlier in 0..done { instruction.positions[earlier] != at }
         } else {
-          wanted[at] == @set_at(at, planned.hardware.bulbs) and @fits(at, planned.hardware.bulbs)
+          lights[at] == @set_at(at, planned.hardware.bulbs) and @fits(at, planned.hardware.bulbs)
         }
       }
 
-      if wanted[position] is none {
-        wanted[position] = colors_for(plan.fixtures[position], pattern, instruction.line)
+      invariant every at, origin in origins {
+        if lights[at] is none { origin == Origin {} } else { @is_last_set(origin, at) }
+      }
+
+      if lights[position] is none {
+        lights[position] = colors_for(plan.fixtures[position], pattern, instruction.line)
+        origins[position] = Origin { through_set: index + 1, counted: index + 1 }
       }
     }
   }
 
-  wanted
+  Wanted { lights, origins }
 }
 
-// Dims each fixture by the `dim` lines below its last `set`. With no `set`, they dim its lights.
-fn Cue.dim(self, edit wanted: [Lights], fixtures: [Fixture]) {
-  proved require wanted.size == fixtures.size
-    and every at, one in fixtures { wanted[at] == @set_at(at, one.hardware.bulbs) }
+// Dims each fixture by the `dim` lines below its last `set`. With no `set`, they dim what it shows.
+fn Cue.apply_dims(self, edit lights: [Lights], edit origins: [Origin], fixtures: [Fixture]) {
+  proved require lights.size == fixtures.size
+    and origins.size == fixtures.size
+    and (every at, one in fixtures { lights[at] == @set_at(at, one.hardware.bulbs) })
+    and every at, origin in origins { @is_last_set(origin, at) }
 
-  claim every at, one in fixtures { wanted[at] == @colors_at(at, one.hardware.bulbs, one.lights) }
+  claim every at, one in fixtures { lights[at] == @colors_at(at, one.hardware.bulbs, one.lights) }
 
-  // For each fixture, how many of the cue's lines its wanted colors already account for.
-  var counted = @lines_through_last_set(wanted.size)
   for index, instruction in @instructions {
-    invariant every at in 0..fixtures.size { @has_no_set_from(counted[at], at) }
+    invariant every at in 0..fixtures.size { @has_no_set_from(origins[at].counted, at) }
     invariant every at, one in fixtures {
-      wanted[at] == @given(max(counted[at], index), at, one.hardware.bulbs, one.lights)
+      lights[at] == @given(max(origins[at].counted, index), at, one.hardware.bulbs, one.lights)
     }
 
     :dim(percent) = instruction.action else continue
     for done, position in instruction.positions {
-      invariant every at in 0..fixtures.size { @has_no_set_from(counted[at], at) }
+      invariant every at in 0..fixtures.size { @has_no_set_from(origins[at].counted, at) }
       invariant every at, one in fixtures {
-        wanted[at] == @given(max(counted[at], index), at, one.hardware.bulbs, one.lights)
+        lights[at] == @given(max(origins[at].counted, index), at, one.hardware.bulbs, one.lights)
       }
 
-      invariant every earlier in 0..done { counted[instruction.positions[earlier]] > index }
+      invariant every earlier in 0..done { origins[instruction.positions[earlier]].counted > index }
 
-      if counted[position] <= index {
-        if wanted[position] is none { wanted[position] = fixtures[position].lights }
-        dim_bulbs(edit wanted[position], percent)
-        counted[position] = index + 1
+      if origins[position].counted <= index {
+        if lights[position] is none { lights[position] = fixtures[position].lights }
+        dim_bulbs(edit lights[position], percent)
+        origins[position].counted = index + 1
       }
     }
   }
-}
-
-// For each fixture, how many lines the cue has through its last `set`, or 0 if it has none.
-fn Cue.lines_through_last_set(self, fixture_count: Size) -> List<Int> {
-  claim result.size == fixture_count and every at, count in result {
-    @has_no_set_from(count, at) and (count == 0 or @instructions[count - 1].sets(at))
-  }
-
-  var counts = List.filled(fixture_count, 0)
-  for index, instruction in @instructions {
-    if instruction.action is :set(_) {
-      for position in instruction.positions { counts[position] = index + 1 }
-    }
-  }
-
-  counts
 }
 
 // Lights that no line has set so far are left alone.
@@ -145,12 +144,11 @@ fn dim_bulbs(edit lights: Lights, percent: Percent) {
   }
 }
 
-// The line to blame if this fixture's mode can't carry its colors. Dimming keeps a gray gray and
-// equal bulbs equal, so a `dim` is only at fault if the cue has no `set` for the fixture.
-pub fn Cue.line_for(self, position: Int) -> Int? {
-  naming =
-    @instructions.filter(instruction => instruction.positions.any(named => named == position))
-  naming.last_where(instruction => instruction.action is :set(_))?.line else naming.last()?.line
+// The line to blame if a fixture's mode can't carry its wanted lights. Dimming keeps a gray gray
+// and equal bulbs equal, so a `dim` is only at fault if the cue has no `set` for the fixture.
+pub fn Cue.line_to_blame(self, origin: Origin) -> Int? {
+  count = if origin.through_set > 0 { origin.through_set } else { origin.counted }
+  @instructions.get(count - 1)?.line
 }
 
 fn colors_for(planned: Planned, pattern: Pattern, line: Int) -> List<Color> {
@@ -246,6 +244,14 @@ spec fn is_no_brighter(after: Lights, before: Lights) -> Bool {
 spec fn Cue.set_at(self, position: Int, bulbs: Bulbs) -> Lights {
   pattern = try @pattern_at(position)
   range_list(0, bulbs).map(bulb => pattern[bulb % pattern.size])
+}
+
+// Whether this origin has the fixture's last `set` if there is one, and nothing else.
+spec fn Cue.is_last_set(self, origin: Origin, position: Int) -> Bool {
+  count = origin.through_set
+  origin.counted == count
+    and @has_no_set_from(count, position)
+    and (count == 0 or @instructions[count - 1].sets(position))
 }
 
 spec fn Cue.has_no_set_from(self, start: Int, position: Int) -> Bool {

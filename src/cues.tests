@@ -13,7 +13,7 @@ pub fn wanted_by(sheet: Str, kept: Lights = none) -> List<List<Lights>> {
   fixtures[0].lights = kept
   var all = List<List<Lights>>()
   for step in cue_sheet.parse("color red #ff0000\n{sheet}", plan) {
-    if step is :cue(cue) { all.push(cue.wanted(plan, fixtures)) }
+    if step is :cue(cue) { all.push(cue.wanted(plan, fixtures).lights) }
   }
 
   all

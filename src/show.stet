@@ -120,11 +120,11 @@ fn frame(plan: Plan, fixtures: [Fixture], cue: Cue) -> Message {
   claim if succeeds { leads(fixtures, result.bytes, after_cue(fixtures, cue)) }
 
   wanted = cue.wanted(plan, fixtures)
-  bytes = compose.frame(fixtures, wanted) catch compose.CannotShow { position } {
+  bytes = compose.frame(fixtures, wanted.lights) catch compose.CannotShow { position } {
     name = plan.fixtures[position].name
     mode = fixtures[position].mode
     fail source.Mistake {
-      line: cue.line_for(position),
+      line: cue.line_to_blame(wanted.origins[position]),
       message: "{name} is in {mode.name} mode here, which shows {mode.abilities}",
     }
   }

@@ -128,6 +128,7 @@ pub fn unpack(body: [u8], sizes: [Size]) -> List<Hop> {
   }
 
   var hops = List<Hop>(), arriving = Forwarded { skip: 0, rest: body }
+  hops.reserve(sizes.size)
   for at, size in sizes {
     invariant hops.size == at
     invariant whole(arriving) == reaching(body, hops, at)
