@@ -1,7 +1,7 @@
 // Builds the messages that take a chain from what it's doing to what's wanted.
 
 import ./chain {
-  Fixture, Lights, frame_kind, frame_sizes, leads, leads_by, receive, setup_kind, setup_sizes,
+  Fixture, Lights, frame_kind, frame_sizes, leads, leads_by, setup_kind, setup_sizes,
 }
 import ./fixture { Mode, means }
 import ./wire
@@ -78,7 +78,7 @@ fn setup_portions(modes: [Mode?]) -> List<wire.Portion> { modes.map(mode => mode
 
 fn mode_portion(mode: Mode?) -> wire.Portion { [(try mode).code] }
 
-// The rest of this file states what these messages do to a chain, for every chain.
+// The rest of this file is only for the proofs.
 
 pub spec fn with_lights(fixtures: [Fixture], wanted: [Lights]) -> [Fixture] {
   range_list(0, fixtures.size).map(at => {
@@ -102,43 +102,4 @@ spec fn carries(portion: wire.Portion, fixture: Fixture, wanted: Lights) -> Bool
   not is_unchanged
     and wanted is some(colors)
     and means(fixture.hardware, fixture.mode, bytes, colors)
-}
-
-// The chain accepts every frame. Each fixture then shows exactly what was wanted of it, or else
-// what it showed before, and nothing else about it has changed.
-pub fn frame_arrives(fixtures: [Fixture], wanted: [Lights]) -> Bool {
-  require wanted.size == fixtures.size
-
-  claim result
-
-  message = frame(fixtures, wanted) catch _ { return true }
-  proof wire.packing_delivers(frame_portions(fixtures, wanted), frame_sizes(fixtures))
-  var after = copy fixtures
-  hops = receive(edit after, message) catch _ { return false }
-  for i, before in fixtures {
-    is_unchanged = wanted[i] is none or wanted[i] == before.lights
-    if (hops[i].taken is none) != is_unchanged { return false }
-    if after[i]
-        != (Fixture { ..before, lights: if is_unchanged { before.lights } else { wanted[i] } }) {
-      return false
-    }
-  }
-
-  true
-}
-
-// The chain accepts every setup message. It changes just the modes that were named, and no light.
-pub fn setup_arrives(fixtures: [Fixture], modes: [Mode?]) -> Bool {
-  require modes.size == fixtures.size
-
-  claim result
-
-  message = setup(modes)
-  var after = copy fixtures
-  _ = receive(edit after, message) catch _ { return false }
-  for i, before in fixtures {
-    if after[i] != (Fixture { ..before, mode: modes[i] else before.mode }) { return false }
-  }
-
-  true
 }

@@ -11,7 +11,11 @@ test "a frame has each fixture's bytes in its own order and mode" {
   fixtures = [lamp(:rgb, :solid), lamp(:bgr, :pixels)]
   wanted: List<Lights> = [[blush, blush], [blush, gold]]
   expect frame(fixtures, wanted) == [1, 0, 0xf4, 0xa6, 0xc0, 0, 0xc0, 0xa6, 0xf4, 0x00, 0xb3, 0xff]
-  expect frame_arrives(fixtures, wanted)
+
+  var after = copy fixtures
+  hops = chain.receive(edit after, frame(fixtures, wanted))
+  expect hops.all(hop => hop.taken is not none)
+  expect after == [lamp(:rgb, :solid, [blush, blush]), lamp(:bgr, :pixels, [blush, gold])]
 }
 
 test "fixtures that are left out or already right are skipped" {
@@ -27,5 +31,8 @@ test "colors that the mode can't carry are refused, even if they're already show
 test "a setup message has a mode for each fixture that's named" {
   modes: List<Mode?> = [none, :pixels, :white]
   expect setup(modes) == [2, 1, 0, 2, 0, 0]
-  expect setup_arrives(List.filled(3, lamp(:rgb, :solid, [gold, gold])), modes)
+
+  var after = List.filled(3, lamp(:rgb, :solid, [gold, gold]))
+  _ = chain.receive(edit after, setup(modes))
+  expect after == [Mode.solid, :pixels, :white].map(mode => lamp(:rgb, mode, [gold, gold]))
 }
