@@ -29,18 +29,17 @@ pub fn receive(edit chain: [Fixture], message: [u8]) -> List<wire.Hop> {
     }
   }
 
+  // A message that's right by the protocol is accepted, and does just what the protocol says.
   claim every after: [Fixture] {
-    if leads(old chain, message, after) {
-      succeeds
-        and chain == after
-        and if message[0] == frame_kind {
-          every i in 0..chain.size { (result[i].taken is none) == (chain[i] == (old chain)[i]) }
-        }
-    }
+    if yields(old chain, message, after) { succeeds and chain == after }
   }
 
+  // A frame that resends nothing skips just the fixtures that it doesn't change.
   claim every after: [Fixture] {
-    if brings(old chain, message, after) { succeeds and chain == after }
+    if yields_without_resending(old chain, message, after) and message[0] == frame_kind {
+      succeeds
+        and every i in 0..chain.size { (result[i].taken is none) == (chain[i] == (old chain)[i]) }
+    }
   }
 
   kind = message.first() else fail Fault.unknown_kind
@@ -100,30 +99,14 @@ fn receive_setup(edit chain: [Fixture], body: [u8]) -> List<wire.Hop> {
   hops
 }
 
-// Whether the protocol has this message take a chain from `before` to `after`. If it's a frame, it
-// also has to skip every fixture that doesn't change.
-pub spec fn leads(before: [Fixture], message: [u8], after: [Fixture]) -> Bool {
-  any portions: [wire.Portion] { leads_by(before, message, portions, after) }
+// The rest of this file is only for the proofs.
+
+// Whether the protocol has this message take a chain from `before` to `after`.
+pub spec fn yields(before: [Fixture], message: [u8], after: [Fixture]) -> Bool {
+  any portions: [wire.Portion] { yields_by(before, message, portions, after) }
 }
 
-pub spec fn leads_by(
-  before: [Fixture],
-  message: [u8],
-  portions: [wire.Portion],
-  after: [Fixture],
-) -> Bool {
-  brings_by(before, message, portions, after)
-    and if message[0] == frame_kind {
-      every i in 0..before.size { portions[i] is none or after[i] != before[i] }
-    }
-}
-
-// The same, except that a frame may send a fixture the colors that it already has.
-pub spec fn brings(before: [Fixture], message: [u8], after: [Fixture]) -> Bool {
-  any portions: [wire.Portion] { brings_by(before, message, portions, after) }
-}
-
-spec fn brings_by(
+spec fn yields_by(
   before: [Fixture],
   message: [u8],
   portions: [wire.Portion],
@@ -140,22 +123,44 @@ spec fn brings_by(
   }
 }
 
+// The same, except that a frame mustn't send a fixture the colors that `before` says it has. This
+// holds of the chain as it's known, whose lights start as none. Only `yields` holds of the real
+// one, where a fixture may happen to be showing its first colors already.
+pub spec fn yields_without_resending(before: [Fixture], message: [u8], after: [Fixture]) -> Bool {
+  any portions: [wire.Portion] {
+    yields_without_resending_by(before, message, portions, after)
+  }
+}
+
+pub spec fn yields_without_resending_by(
+  before: [Fixture],
+  message: [u8],
+  portions: [wire.Portion],
+  after: [Fixture],
+) -> Bool {
+  yields_by(before, message, portions, after)
+    and if message[0] == frame_kind {
+      every i in 0..before.size { portions[i] is none or after[i] != before[i] }
+    }
+}
+
 // The chain `known`, with any lights that it doesn't give left as they are in `start`.
 pub spec fn laid_over(known: [Fixture], start: [Fixture]) -> [Fixture] {
   range_list(0, min(known.size, start.size))
     .map(at => Fixture { ..known[at], lights: known[at].lights else start[at].lights })
 }
 
-// A message does the same whatever the lights that weren't known turn out to be.
+// A message does the same whatever the lights that weren't known turn out to be, though it may then
+// resend them.
 pub proof fn unknown_lights_stay(
   before: [Fixture],
   message: [u8],
   after: [Fixture],
   start: [Fixture],
 ) {
-  require leads(before, message, after), start.size == before.size
+  require yields_without_resending(before, message, after), start.size == before.size
 
-  claim brings(laid_over(before, start), message, laid_over(after, start))
+  claim yields(laid_over(before, start), message, laid_over(after, start))
 }
 
 spec fn took_colors(before: Fixture, portion: wire.Portion, after: Fixture) -> Bool {

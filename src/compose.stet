@@ -1,7 +1,8 @@
 // Builds the messages that take a chain from what it's doing to what's wanted.
 
 import ./chain {
-  Fixture, Lights, frame_kind, frame_sizes, leads, leads_by, setup_kind, setup_sizes,
+  Fixture, Lights, frame_kind, frame_sizes, setup_kind, setup_sizes, yields_without_resending,
+  yields_without_resending_by,
 }
 import ./fixture { Mode, means }
 import ./wire
@@ -17,14 +18,16 @@ pub fn frame(fixtures: [Fixture], wanted: [Lights]) -> List<u8> {
     if wanted[i] is some(colors) { fixtures[i].hardware.can_show(fixtures[i].mode, colors) }
   }
 
-  claim if succeeds { leads(fixtures, result, with_lights(fixtures, wanted)) }
+  claim if succeeds {
+    yields_without_resending(fixtures, result, with_lights(fixtures, wanted))
+  }
 
   portions = frame_portions(fixtures, wanted)
   message = [frame_kind] + wire.pack(portions)
   proof wire.packing_delivers(portions, frame_sizes(fixtures))
 
-  // These are the portions that `leads` asks for.
-  prove leads_by(fixtures, message, portions, with_lights(fixtures, wanted))
+  // These are the portions that `yields_without_resending` asks for.
+  prove yields_without_resending_by(fixtures, message, portions, with_lights(fixtures, wanted))
   message
 }
 
@@ -60,13 +63,17 @@ fn portion(fixture: Fixture, wanted: Lights) -> wire.Portion {
 // Builds a setup message. A fixture is skipped if it has no mode here.
 pub fn setup(modes: [Mode?]) -> List<u8> {
   claim every fixtures: [Fixture] {
-    if fixtures.size == modes.size { leads(fixtures, result, with_modes(fixtures, modes)) }
+    if fixtures.size == modes.size {
+      yields_without_resending(fixtures, result, with_modes(fixtures, modes))
+    }
   }
 
   portions = setup_portions(modes)
   message = [setup_kind] + wire.pack(portions)
   prove every fixtures: [Fixture] {
-    if fixtures.size == modes.size { leads(fixtures, message, with_modes(fixtures, modes)) }
+    if fixtures.size == modes.size {
+      yields_without_resending(fixtures, message, with_modes(fixtures, modes))
+    }
   } by {
     wire.packing_delivers(portions, setup_sizes(fixtures))
   }

@@ -1,6 +1,6 @@
 // Encodes the part of a show that the command line chooses.
 
-import ./chain { Fixture, leads }
+import ./chain { Fixture, yields_without_resending }
 import ./cues { Step }
 import ./jump
 import ./rig { Rig }
@@ -63,8 +63,8 @@ fn played(rig: Rig, messages: [Message]) -> List<Fixture> {
 // Whether these messages open the show, and then do what its first steps mean.
 spec fn begins_show(rig: Rig, steps: [Step], messages: [Message]) -> Bool {
   messages.size > 0
-    and leads(rig.fixtures, messages[0].bytes, meant(rig, steps, 0))
+    and yields_without_resending(rig.fixtures, messages[0].bytes, meant(rig, steps, 0))
     and every at in 1..messages.size {
-      leads(meant(rig, steps, at - 1), messages[at].bytes, meant(rig, steps, at))
+      yields_without_resending(meant(rig, steps, at - 1), messages[at].bytes, meant(rig, steps, at))
     }
 }

@@ -1,6 +1,6 @@
 // Builds the messages that take a chain straight to a cue, whatever it was doing.
 
-import ./chain { Fixture, brings, laid_over, leads }
+import ./chain { Fixture, laid_over, yields, yields_without_resending }
 import ./compose
 import ./fixture { Mode }
 import ./show { Message }
@@ -12,14 +12,14 @@ pub fn messages(target: [Fixture], cue_name: Str) -> List<Message> {
   // The first message gives every fixture its mode, whatever it was in.
   claim every start: [Fixture] {
     if is_same_chain(start, target) {
-      leads(start, result[0].bytes, laid_over(prepared(target), start))
+      yields_without_resending(start, result[0].bytes, laid_over(prepared(target), start))
     }
   }
 
   // The frame skips just the fixtures that have no look.
-  claim leads(prepared(target), result[1].bytes, lit(target))
+  claim yields_without_resending(prepared(target), result[1].bytes, lit(target))
   claim if result.size == 3 {
-    leads(lit(target), result[2].bytes, target)
+    yields_without_resending(lit(target), result[2].bytes, target)
   } else {
     lit(target) == target
   }
@@ -70,10 +70,10 @@ pub proof fn arrives_from_anywhere(target: [Fixture], cue_name: Str, start: [Fix
   require is_same_chain(start, target)
 
   claim if messages(target, cue_name) returns sent {
-    brings(start, sent[0].bytes, laid_over(prepared(target), start))
-      and brings(laid_over(prepared(target), start), sent[1].bytes, laid_over(lit(target), start))
+    yields(start, sent[0].bytes, laid_over(prepared(target), start))
+      and yields(laid_over(prepared(target), start), sent[1].bytes, laid_over(lit(target), start))
       and if sent.size == 3 {
-        brings(laid_over(lit(target), start), sent[2].bytes, laid_over(target, start))
+        yields(laid_over(lit(target), start), sent[2].bytes, laid_over(target, start))
       } else {
         sent.size == 2 and lit(target) == target
       }

@@ -1,6 +1,6 @@
 // Turns a cue sheet's steps into the messages of a show, and writes those as text.
 
-import ./chain { Fixture, brings, laid_over, leads }
+import ./chain { Fixture, laid_over, yields, yields_without_resending }
 import ./compose
 import ./cues { Cue, ModeChange, Step }
 import ./fixture { Mode }
@@ -15,9 +15,13 @@ pub fn encode(rig: Rig, steps: [Step]) -> List<Message> {
   // There's an opening message and one for each step, and each does just what the sheet means.
   claim if succeeds {
     result.size == steps.size + 1
-      and leads(rig.fixtures, result[0].bytes, meant(rig, steps, 0))
+      and yields_without_resending(rig.fixtures, result[0].bytes, meant(rig, steps, 0))
       and every at in 0..steps.size {
-        leads(meant(rig, steps, at), result[at + 1].bytes, meant(rig, steps, at + 1))
+        yields_without_resending(
+          meant(rig, steps, at),
+          result[at + 1].bytes,
+          meant(rig, steps, at + 1),
+        )
       }
   }
 
@@ -42,7 +46,11 @@ pub fn encode(rig: Rig, steps: [Step]) -> List<Message> {
     }
 
     invariant every at in 0..done {
-      leads(meant(rig, steps, at), messages[at + 1].bytes, meant(rig, steps, at + 1))
+      yields_without_resending(
+        meant(rig, steps, at),
+        messages[at + 1].bytes,
+        meant(rig, steps, at + 1),
+      )
     }
 
     invariant every at in 0..done { suits(steps[at], meant(rig, steps, at)) }
@@ -58,7 +66,9 @@ fn message_for(plan: Plan, fixtures: [Fixture], step: Step) -> Message {
   proved require is_wired_as(plan, fixtures)
 
   claim succeeds == suits(step, fixtures)
-  claim if succeeds { leads(fixtures, result.bytes, after_step(fixtures, step)) }
+  claim if succeeds {
+    yields_without_resending(fixtures, result.bytes, after_step(fixtures, step))
+  }
 
   match step {
     :cue(cue) => frame(plan, fixtures, cue)
@@ -71,7 +81,7 @@ fn message_for(plan: Plan, fixtures: [Fixture], step: Step) -> Message {
 fn send(edit fixtures: [Fixture], edit messages: List<Message>, take message: Message) {
   claim messages == old messages + [old message]
   claim every after: [Fixture] {
-    if leads(old fixtures, (old message).bytes, after) { fixtures == after }
+    if yields_without_resending(old fixtures, (old message).bytes, after) { fixtures == after }
   }
 
   message.play_on(edit fixtures)
@@ -88,7 +98,9 @@ pub fn Message.play_on(self, edit fixtures: [Fixture]) {
 // their modes since the reply was saved.
 fn opening(plan: Plan) -> Message {
   claim every fixtures: [Fixture] {
-    if fixtures.size == plan.fixtures.size { leads(fixtures, result.bytes, opened(plan, fixtures)) }
+    if fixtures.size == plan.fixtures.size {
+      yields_without_resending(fixtures, result.bytes, opened(plan, fixtures))
+    }
   }
 
   modes = plan.fixtures.map(planned => some(planned.mode))
@@ -98,7 +110,7 @@ fn opening(plan: Plan) -> Message {
 fn setup(plan: Plan, change: ModeChange) -> Message {
   claim every fixtures: [Fixture] {
     if fixtures.size == plan.fixtures.size {
-      leads(fixtures, result.bytes, after_mode_change(fixtures, change))
+      yields_without_resending(fixtures, result.bytes, after_mode_change(fixtures, change))
     }
   }
 
@@ -117,7 +129,9 @@ fn frame(plan: Plan, fixtures: [Fixture], cue: Cue) -> Message {
   proved require is_wired_as(plan, fixtures)
 
   claim succeeds == cue_suits(cue, fixtures)
-  claim if succeeds { leads(fixtures, result.bytes, after_cue(fixtures, cue)) }
+  claim if succeeds {
+    yields_without_resending(fixtures, result.bytes, after_cue(fixtures, cue))
+  }
 
   wanted = cue.wanted(plan, fixtures)
   bytes = compose.frame(fixtures, wanted.lights) catch compose.CannotShow { position } {
@@ -172,7 +186,7 @@ pub proof fn plays_from_anywhere(rig: Rig, steps: [Step], start: [Fixture], at: 
 
   claim if encode(rig, steps) returns whole {
     before = if at == 0 { start } else { laid_over(meant(rig, steps, at - 1), start) }
-    brings(before, whole[at].bytes, laid_over(meant(rig, steps, at), start))
+    yields(before, whole[at].bytes, laid_over(meant(rig, steps, at), start))
   }
 
   if at == 0 {
