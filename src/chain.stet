@@ -14,6 +14,18 @@ pub data Fixture { hardware: Hardware, mode: Mode, lights: Lights = none }
 
 pub type Fault = unknown_kind | unknown_mode(position: Int, code: u8)
 
+// Each fixture's hardware, nearest first. No message changes this.
+pub fn wiring_of(chain: [Fixture]) -> List<Hardware> {
+  claim is_wired_as(chain, result)
+
+  chain.map(fixture => fixture.hardware)
+}
+
+// Whether the chain has just this hardware, in this order, whatever its modes and lights.
+pub spec fn is_wired_as(chain: [Fixture], wiring: [Hardware]) -> Bool {
+  chain.size == wiring.size and every at in 0..chain.size { chain[at].hardware == wiring[at] }
+}
+
 // Passes a message down the chain, and returns what happened at each hop.
 pub fn receive(edit chain: [Fixture], message: [u8]) -> List<wire.Hop> {
   // Whoever wrote the message, the hops are the ones that its bytes make, and each fixture acts on

@@ -1,6 +1,6 @@
 // The steps of a cue sheet, and which color each cue gives each bulb.
 
-import ./chain { Fixture, Lights }
+import ./chain { Fixture, Lights, is_wired_as }
 import ./fixture { Bulbs, Color, Mode, Percent }
 import ./plan { Plan, Planned }
 import ./source
@@ -32,8 +32,7 @@ type Origin {
 // What the cue gives each fixture, when `fixtures` is the chain as it finds it. A `set` replaces
 // all that's above it, so only a fixture's last is worked out, and then dimmed by the lines below.
 pub fn Cue.wanted(self, plan: Plan, fixtures: [Fixture]) -> Wanted {
-  proved require fixtures.size == plan.fixtures.size
-    and every at, planned in plan.fixtures { fixtures[at].hardware == planned.hardware }
+  proved require is_wired_as(fixtures, plan.wiring())
 
   claim if succeeds {
     result.lights.size == plan.fixtures.size and every at, planned in plan.fixtures {

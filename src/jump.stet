@@ -1,6 +1,6 @@
 // Builds the messages that take a chain straight to a cue, whatever it was doing.
 
-import ./chain { Fixture, laid_over, yields, yields_without_resending }
+import ./chain { Fixture, is_wired_as, laid_over, wiring_of, yields, yields_without_resending }
 import ./compose
 import ./fixture { Mode }
 import ./show { Message }
@@ -11,7 +11,7 @@ pub fn messages(target: [Fixture], cue_name: Str) -> List<Message> {
 
   // The first message gives every fixture its mode, whatever it was in.
   claim every start: [Fixture] {
-    if is_same_chain(start, target) {
+    if is_wired_as(start, wiring_of(target)) {
       yields_without_resending(start, result[0].bytes, laid_over(prepared(target), start))
     }
   }
@@ -67,7 +67,7 @@ fn mode_to_restore(target: Fixture) -> Mode? {
 // Whatever modes and lights the chain starts with, it accepts each message and ends as the target.
 // On the way, each fixture has the lights that it started with, and then those that it ends with.
 pub proof fn arrives_from_anywhere(target: [Fixture], cue_name: Str, start: [Fixture]) {
-  require is_same_chain(start, target)
+  require is_wired_as(start, wiring_of(target))
 
   claim if messages(target, cue_name) returns sent {
     yields(start, sent[0].bytes, laid_over(prepared(target), start))
@@ -87,10 +87,6 @@ pub proof fn arrives_from_anywhere(target: [Fixture], cue_name: Str, start: [Fix
       chain.unknown_lights_stay(lit(target), sent[2].bytes, target, start)
     }
   }
-}
-
-spec fn is_same_chain(one: [Fixture], other: [Fixture]) -> Bool {
-  one.size == other.size and every at in 0..one.size { one[at].hardware == other[at].hardware }
 }
 
 // What's known of the chain after the first message.

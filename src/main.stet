@@ -4,6 +4,7 @@ part files
 import cli
 import io
 import terminal
+import ./chain
 import ./cue_sheet
 import ./discovery
 import ./excerpt
@@ -179,7 +180,7 @@ claim before show.encode(matched, _) { matched.fixtures.all(one => one.lights is
 claim before preview.Player.play(_, _) {
   any records.parse returned saved {
     if saved.made_for is some(wiring) {
-      any discovery.parse returned found { wiring == found.map(fixture => fixture.hardware) }
+      any discovery.parse returned found { chain.is_wired_as(found, wiring) }
     } else {
       report.calls.size == 1
     }

@@ -44,6 +44,14 @@ pub fn parse(text: Str) -> Plan {
   plan
 }
 
+// The hardware that the chain should have, nearest first.
+pub fn Plan.wiring(self) -> List<Hardware> {
+  claim result.size == @fixtures.size
+    and every at, planned in @fixtures { result[at] == planned.hardware }
+
+  @fixtures.map(planned => planned.hardware)
+}
+
 // The positions, counted from 0, of the fixtures that a name on this line stands for.
 pub fn Plan.positions(self, line: Line, name: Str) -> [Size] {
   from self

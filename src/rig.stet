@@ -1,13 +1,12 @@
 // Compares the discovered chain with the plan, and with the chain that a show was made for.
 
-import ./chain { Fixture }
+import ./chain { Fixture, is_wired_as, wiring_of }
 import ./fixture { Hardware }
 import ./plan { Plan, Planned }
 
 // A discovered chain together with its plan. Cues can only be encoded for one of these.
 pub type Rig { pub readonly plan: Plan, pub readonly fixtures: List<Fixture> }
-  claim @fixtures.size == @plan.fixtures.size
-  claim every i in 0..@fixtures.size { @fixtures[i].hardware == @plan.fixtures[i].hardware }
+  claim is_wired_as(@fixtures, @plan.wiring())
 
 pub data Mismatch { message: Text }
 
@@ -17,16 +16,15 @@ pub fn verify(take plan: Plan, take found: List<Fixture>) -> Rig {
   }
 
   // A chain that's wired as planned is never refused.
-  claim succeeds
-    == (first_mismatch((old plan).fixtures.map(one => one.hardware), old found) is none)
+  claim succeeds == is_wired_as(old found, (old plan).wiring())
 
   // The mismatch that's named is the first.
   claim if fails Mismatch { message } {
-    first_mismatch((old plan).fixtures.map(one => one.hardware), old found) is some(at)
+    first_mismatch((old plan).wiring(), wiring_of(old found)) is some(at)
       and message == describe((old plan).fixtures, old found, at)
   }
 
-  if first_mismatch(plan.fixtures.map(one => one.hardware), found) is some(at) {
+  if first_mismatch(plan.wiring(), wiring_of(found)) is some(at) {
     fail Mismatch { message: describe(plan.fixtures, found, at) }
   }
 
@@ -35,20 +33,21 @@ pub fn verify(take plan: Plan, take found: List<Fixture>) -> Rig {
 
 // Refuses a show that was made for a chain with other wiring.
 pub fn Rig.verify_show(self, made_for: [Hardware]) {
-  claim succeeds == (made_for == @fixtures.map(fixture => fixture.hardware))
+  claim succeeds == is_wired_as(@fixtures, made_for)
 
   // The mismatch that's named is the first.
   claim if fails Mismatch { message } {
-    first_mismatch(made_for, @fixtures) is some(at) and message == @describe_outdated(made_for, at)
+    first_mismatch(made_for, wiring_of(@fixtures)) is some(at)
+      and message == @describe_outdated(made_for, at)
   }
 
-  if first_mismatch(made_for, @fixtures) is some(at) {
+  if first_mismatch(made_for, wiring_of(@fixtures)) is some(at) {
     fail Mismatch { message: @describe_outdated(made_for, at) }
   }
 }
 
 // The position, counted from 0, that's nearest the controller of those where the two differ.
-fn first_mismatch(expected: [Hardware], found: [Fixture]) -> Size? {
+fn first_mismatch(expected: [Hardware], found: [Hardware]) -> Size? {
   claim if result is some(at) {
     at < max(expected.size, found.size) and not agree(expected, found, at)
   }
@@ -57,14 +56,14 @@ fn first_mismatch(expected: [Hardware], found: [Fixture]) -> Size? {
 
   shared = min(expected.size, found.size)
   for at in 0..shared {
-    if expected[at] != found[at].hardware { return at }
+    if expected[at] != found[at] { return at }
   }
 
   if expected.size == found.size { none } else { shared }
 }
 
-spec fn agree(expected: [Hardware], found: [Fixture], at: Int) -> Bool {
-  0 <= at < expected.size and at < found.size and expected[at] == found[at].hardware
+spec fn agree(expected: [Hardware], found: [Hardware], at: Int) -> Bool {
+  0 <= at < expected.size and at < found.size and expected[at] == found[at]
 }
 
 fn describe(planned: [Planned], found: [Fixture], at: Size) -> Text {

@@ -1,6 +1,6 @@
 // Turns a cue sheet's steps into the messages of a show, and writes those as text.
 
-import ./chain { Fixture, laid_over, yields, yields_without_resending }
+import ./chain { Fixture, is_wired_as, laid_over, wiring_of, yields, yields_without_resending }
 import ./compose
 import ./cues { Cue, ModeChange, Step }
 import ./fixture { Mode }
@@ -63,7 +63,7 @@ pub fn encode(rig: Rig, steps: [Step]) -> List<Message> {
 }
 
 fn message_for(plan: Plan, fixtures: [Fixture], step: Step) -> Message {
-  proved require is_wired_as(plan, fixtures)
+  proved require is_wired_as(fixtures, plan.wiring())
 
   claim succeeds == suits(step, fixtures)
   claim if succeeds {
@@ -126,7 +126,7 @@ fn setup(plan: Plan, change: ModeChange) -> Message {
 }
 
 fn frame(plan: Plan, fixtures: [Fixture], cue: Cue) -> Message {
-  proved require is_wired_as(plan, fixtures)
+  proved require is_wired_as(fixtures, plan.wiring())
 
   claim succeeds == cue_suits(cue, fixtures)
   claim if succeeds {
@@ -148,7 +148,7 @@ fn frame(plan: Plan, fixtures: [Fixture], cue: Cue) -> Message {
 
 // One line for each message, between the two records.
 pub fn to_text(rig: Rig, messages: [Message]) -> Text {
-  var text = "// {records.made_for(rig.fixtures.map(fixture => fixture.hardware))}\n"
+  var text = "// {records.made_for(wiring_of(rig.fixtures))}\n"
   for message in messages {
     text.add("{source.spaced_hex(message.bytes)}  // {message.label}\n")
   }
@@ -181,7 +181,7 @@ proof fn same_start_means_the_same(rig: Rig, one: [Step], other: [Step], count: 
 // Whatever modes and lights the chain starts with, it accepts each message of the whole show, and
 // is then as the sheet means. A fixture that no cue has set so far has the lights it started with.
 pub proof fn plays_from_anywhere(rig: Rig, steps: [Step], start: [Fixture], at: Int) {
-  require is_wired_as(rig.plan, start), rig.fixtures.all(one => one.lights is none)
+  require is_wired_as(start, rig.plan.wiring()), rig.fixtures.all(one => one.lights is none)
   require 0 <= at <= steps.size
 
   claim if encode(rig, steps) returns whole {
@@ -206,7 +206,7 @@ pub proof fn plays_from_anywhere(rig: Rig, steps: [Step], start: [Fixture], at: 
 // The chain as the sheet means it to be, after the opening and the first `count` steps.
 pub spec fn meant(rig: Rig, steps: [Step], count: Int) -> [Fixture] {
   decreases count
-  claim is_wired_as(rig.plan, result)
+  claim is_wired_as(result, rig.plan.wiring())
 
   if not 0 < count <= steps.size { return opened(rig.plan, rig.fixtures) }
   after_step(meant(rig, steps, count - 1), steps[count - 1])
@@ -255,9 +255,4 @@ spec fn cue_suits(cue: Cue, fixtures: [Fixture]) -> Bool {
         fixture.hardware.can_show(fixture.mode, colors)
       }
   }
-}
-
-spec fn is_wired_as(plan: Plan, fixtures: [Fixture]) -> Bool {
-  fixtures.size == plan.fixtures.size
-    and every at in 0..fixtures.size { fixtures[at].hardware == plan.fixtures[at].hardware }
 }
