@@ -5,7 +5,7 @@ import unicode
 import ./cues { Cue, Instruction, ModeChange, Step }
 import ./fixture { Color, Percent }
 import ./plan { Plan, parse_mode }
-import ./source { Line }
+import ./source { Line, file_mistake }
 
 // The named colors, by their `name_key`.
 type Palette { colors: Map<Text, Color> }
@@ -28,9 +28,7 @@ pub fn parse(text: Str, plan: Plan) -> List<Step> {
     }
   }
 
-  if not steps.any(step => step is :cue(_)) {
-    fail source.Mistake { line: none, message: "the sheet has no cues" }
-  }
+  if not steps.any(step => step is :cue(_)) { fail file_mistake("the sheet has no cues") }
 
   steps
 }

@@ -4,7 +4,7 @@
 import unicode
 import ./chain { Fixture }
 import ./fixture { Bulbs, Hardware, Mode, Order }
-import ./source { Line }
+import ./source { Line, file_mistake }
 
 // `mode` is the one that the show starts in.
 pub data Planned { name: Text, hardware: Hardware, mode: Mode }
@@ -36,9 +36,7 @@ pub fn parse(text: Str) -> Plan {
     }
   }
 
-  if plan.fixtures.is_empty() {
-    fail source.Mistake { line: none, message: "the plan has no fixtures" }
-  }
+  if plan.fixtures.is_empty() { fail file_mistake("the plan has no fixtures") }
 
   plan.targets[everything] = List.filled_by(plan.fixtures.size, position => position)
   plan

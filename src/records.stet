@@ -4,7 +4,7 @@
 import unicode
 import ./fixture { Hardware, Order }
 import ./plan
-import ./source { Line }
+import ./source { Line, file_mistake }
 
 const made_for_label = "made for:"
 const end_label = "end of show:"
@@ -34,9 +34,7 @@ pub fn parse(text: Str) -> Show {
   var lines = source.lines_and_comments(text)
   wiring = check(lines.filter_map(line => entry(line)))
   lines.retain(line => not line.words.is_empty())
-  if lines.is_empty() {
-    fail source.Mistake { line: none, message: "the show has no messages" }
-  }
+  if lines.is_empty() { fail file_mistake("the show has no messages") }
 
   Show { made_for: wiring, messages: lines }
 }
@@ -76,7 +74,7 @@ fn check(entries: [Entry]) -> List<Hardware>? {
 }
 
 fn damaged(reason: Str) -> source.Mistake {
-  source.Mistake { line: none, message: "the show is incomplete or damaged: {reason}" }
+  file_mistake("the show is incomplete or damaged: {reason}")
 }
 
 // Returns none for any other comment.

@@ -47,6 +47,9 @@ pub fn may_begin_with_comment(start: [u8]) -> Bool {
   unicode.trim(margin.trim_prefix(byte_order_mark)).is_empty()
 }
 
+// A mistake that no one line is to blame for.
+pub fn file_mistake(message: Str) -> Mistake { Mistake { line: none, message } }
+
 pub fn Line.mistake(self, message: Str) -> Mistake { Mistake { line: @number, message } }
 
 // Reads the line's words as hex. The spaces between bytes are optional.

@@ -2,7 +2,7 @@
 
 import unicode
 import ./cues { Cue, Step }
-import ./source
+import ./source { file_mistake }
 
 // A cue, and its place among the sheet's steps, counted from 0.
 pub data Chosen { at: Size, name: Str, line: Int }
@@ -34,7 +34,7 @@ pub fn choose(steps: [Step], first: Text?, last: Text?) -> Span {
   start = if first is some(typed) { some(find(steps, typed)) } else { none }
   end = if last is some(typed) { some(find(steps, typed)) } else { none }
   if start is some(lower) and end is some(upper) and upper.at < lower.at {
-    fail refusal("the --to cue, {upper.label()}, comes before the --from cue, {lower.label()}")
+    fail file_mistake("the --to cue, {upper.label()}, comes before the --from cue, {lower.label()}")
   }
 
   Span { first: start, last: end }
@@ -60,12 +60,12 @@ fn find(steps: [Step], typed: Str) -> Chosen {
   if found.size == 1 { return found[0] }
   if found.size > 1 {
     offers = found.map(cue => "@{cue.line}").join(" or ")
-    fail refusal("the cue name '{spelling}' is ambiguous: use {offers}")
+    fail file_mistake("the cue name '{spelling}' is ambiguous: use {offers}")
   }
 
   match query {
-    :named(_) => fail refusal("there's no cue called '{spelling}'")
-    :on_line(_) => fail refusal("no cue begins on line {spelling}")
+    :named(_) => fail file_mistake("there's no cue called '{spelling}'")
+    :on_line(_) => fail file_mistake("no cue begins on line {spelling}")
   }
 }
 
@@ -104,8 +104,6 @@ fn Query.matches(self, cue: Cue) -> Bool {
     :on_line(number) => number == cue.line
   }
 }
-
-fn refusal(message: Str) -> source.Mistake { source.Mistake { line: none, message } }
 
 // The rest of this file is only for the proofs.
 
