@@ -30,7 +30,7 @@
   So is one with an invisible mark that changes the direction of text.
 - Any kind of space separates words, including a no-break space, so a name can't have one in it.
 - Names of fixtures, groups and colors are one word, and ignore case and how an accent was typed. A
-  name is defined once, above its first use. Two cues may share a name.
+  name is defined once, above its first use.
 
 ### The plan and the reply
 - Two fixtures can't share a serial number.
@@ -42,8 +42,6 @@
 - A cue with no `set` lines counts as a cue, and one that changes nothing still gets a frame, which is
   just `01`. A sheet's lack of cues is reported after any mismatch or mistake on a line.
 - What the lights show before the show is unknown, so a fixture's first color is always sent.
-- Where several `set` lines of a cue name a fixture, the last wins. If it has more colors than the
-  fixture has bulbs, it's refused, and not cut short.
 - Only the colors that a cue ends with have to suit the mode, so any can be dimmed to 0%. Those that
   don't are refused even if they're already showing, so even after `dim … 100%`, and `dim` borrows no
   mode. The line that's named is the cue's last `set` for that fixture, or else its last `dim`.
@@ -65,8 +63,8 @@
   2) for what's left of it, such as having no messages or not being UTF-8.
 
 ### The preview
-- `preview` starts from the modes in the reply. It stops at the first message that's cut short or
-  runs past the last fixture, after printing those before it.
+- `preview` stops at the first message that's cut short or runs past the last fixture, after printing
+  those before it.
 - A terminal draws a fixture's first 24 bulbs, and `--hops` prints the first 9 bytes of each part.
 - If standard error is closed or full, the warning of no records is lost, and `preview` carries on.
 
