@@ -63,14 +63,7 @@ fn Cue.last_sets(self, plan: Plan) -> Wanted {
   var lights = List<Lights>.filled(plan.fixtures.size, none)
   var origins = List.filled(plan.fixtures.size, Origin {})
   for index, instruction in reverse @instructions {
-    invariant every at, planned in plan.fixtures {
-      if lights[at] is none {
-        every later in index..@instructions.size { not @instructions[later].sets(at) }
-      } else {
-        lights[at] == @set_at(at, planned.hardware.bulbs) and @fits(at, planned.hardware.bulbs)
-      }
-    }
-
+    // A fixture's origin is filled in along with its colors.
     invariant every at, origin in origins {
       if lights[at] is none { origin == Origin {} } else { @is_last_set(origin, at) }
     }
@@ -85,10 +78,6 @@ fn Cue.last_sets(self, plan: Plan) -> Wanted {
         } else {
           lights[at] == @set_at(at, planned.hardware.bulbs) and @fits(at, planned.hardware.bulbs)
         }
-      }
-
-      invariant every at, origin in origins {
-        if lights[at] is none { origin == Origin {} } else { @is_last_set(origin, at) }
       }
 
       if lights[position] is none {
@@ -112,24 +101,20 @@ fn Cue.apply_dims(self, edit lights: [Lights], edit origins: [Origin], fixtures:
 
   for index, instruction in @instructions {
     invariant every at in 0..fixtures.size { @has_no_set_from(origins[at].counted, at) }
-    invariant every at, one in fixtures {
-      lights[at] == @given(max(origins[at].counted, index), at, one.hardware.bulbs, one.lights)
-    }
 
     :dim(percent) = instruction.action else continue
     for done, position in instruction.positions {
-      invariant every at in 0..fixtures.size { @has_no_set_from(origins[at].counted, at) }
+      // Each fixture's lights are what the cue's lines give it, as far as they've been counted.
       invariant every at, one in fixtures {
         lights[at] == @given(max(origins[at].counted, index), at, one.hardware.bulbs, one.lights)
       }
 
       invariant every earlier in 0..done { origins[instruction.positions[earlier]].counted > index }
 
-      if origins[position].counted <= index {
-        if lights[position] is none { lights[position] = fixtures[position].lights }
-        dim_bulbs(edit lights[position], percent)
-        origins[position].counted = index + 1
-      }
+      if origins[position].counted > index { continue }
+      if lights[position] is none { lights[position] = fixtures[position].lights }
+      dim_bulbs(edit lights[position], percent)
+      origins[position].counted = index + 1
     }
   }
 }
